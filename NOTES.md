@@ -1,0 +1,16 @@
+# Notes
+
+## Open questions about the spec
+- **Is a port whose label has no partner one of "the remaining ones"?** We say no. In `blur[out],blur`, the first output stays open under the name `out`, and the second stage's input is open too.
+- **Which remaining ports are joined?** We pair them by position, and refuse a pair whose types don't fit. We don't search for a port of a better type, since a change to the catalog could then rewire a chain silently.
+- **May two inputs have the same label?** Only if no stage produces it. Both are then listed as open, and the caller feeds both. If a stage produces it, its output would be connected twice, so that's refused.
+- **When are two types compatible?** When they have the same name, or the catalog allows the output's type to feed the input's.
+
+## Rules that must always hold
+1. Each port is connected once or listed as open, and never both.
+2. Connected ports have compatible types.
+3. A label that I wrote is honored. Ports with the same label are connected, and a labeled port is never connected to anything else.
+4. Neighbors are joined by the ports that the labels left over, and nothing else is connected.
+5. Every stage that I wrote is in the plan once, after all the stages that feed it.
+6. A label produced twice, or a loop among stages, is refused with the places involved.
+7. A stage gets the option values that I wrote, or else their defaults, and never a value that its catalog entry rules out.

@@ -1,0 +1,3 @@
+# chains
+
+A Stet package that parses one-line pipelines, such as `[in]split[a][b];[a]blur=2[c];[b][c]mix`, into typed stages that are connected and ready to run.
