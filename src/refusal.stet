@@ -3,7 +3,14 @@
 // A stretch of the chain string, as byte offsets. The end is just past its last byte.
 pub data Place { start: Size, end: Size } where start <= end
 
-pub type Reason = syntax
+pub type Reason =
+  | syntax
+  | unknown_option
+  | too_many_options
+  | positional_after_named
+  | option_given_twice
+  | missing_option
+  | bad_value
 
 // The reason is for programs, and the message is for the person who wrote the text.
 pub data Refusal { reason: Reason, message: Text, places: List<Place> }

@@ -1,0 +1,118 @@
+// A stage's options: what a catalog says about them, and how a call's arguments are bound to them.
+import ./refusal { Place, Refusal }
+import ./syntax { Argument, Word }
+
+// What an option accepts. A range includes both of its ends.
+pub type Accepts = integer(Int, Int) | number(F64, F64) | flag | choice(List<Text>) | text
+
+// An option's value. That of a choice is a text.
+pub type Value = integer(Int) | number(F64) | flag(Bool) | text(Text)
+
+// An option with no default is required.
+pub data OptionSpec { name: Text, accepts: Accepts, default: Value? = none }
+
+pub Value is Shown {
+  fn text(self) -> Text {
+    match self {
+      :integer(n) => "{n}"
+      :number(x) => "{x}"
+      :flag(is_on) => "{is_on}"
+      :text(text) => text
+    }
+  }
+}
+
+pub fn Accepts.allows(self, value: Value) -> Bool {
+  match self {
+    :integer(low, high) => value is :integer(n) and low <= n <= high
+    :number(low, high) => value is :number(x) and low <= x <= high
+    :flag => value is :flag(_)
+    :choice(words) => value is :text(word) and words.has(word)
+    :text => value is :text(_)
+  }
+}
+
+// Returns the value that a text spells, which may still be out of range.
+fn Accepts.decode(self, text: Str) -> Value? {
+  match self {
+    :integer(_, _) => :integer(try text.to_int())
+    :number(_, _) => :number(try text.to_float())
+    :flag => match text {
+      "true" | "1" => :flag(true)
+      "false" | "0" => :flag(false)
+      else => none
+    }
+    :choice(_) | :text => :text(text)
+  }
+}
+
+fn Accepts.description(self) -> Text {
+  match self {
+    :integer(low, high) => "a whole number from {low} to {high}"
+    :number(low, high) => "a number from {low} to {high}"
+    :flag => "true or false"
+    :choice(words) => "one of {words.join(", ")}"
+    :text => "text"
+  }
+}
+
+// An option of one stage in a plan. It has no place if the text left it to its default.
+pub data Setting { name: Text, value: Value, place: Place? }
+
+// Returns a setting for each of the options, in their order.
+pub fn bind(stage: Word, options: [OptionSpec], arguments: [Argument]) -> List<Setting> {
+  var given = List<Argument?>.filled(options.size, none)
+  for position, argument in arguments {
+    index = option_index(stage, options, arguments, position)
+    if given[index] is some(earlier) {
+      message = "{stage.text}'s option {options[index].name} is given twice"
+      fail Refusal { reason: :option_given_twice, message, places: [earlier.place, argument.place] }
+    }
+
+    given[index] = argument
+  }
+
+  List.filled_by(options.size, index => setting(stage, options[index], given[index]))
+}
+
+// Returns which option the argument at this position is for.
+fn option_index(stage: Word, options: [OptionSpec], arguments: [Argument], position: Size) -> Size {
+  argument = arguments[position]
+  if argument.name is some(name) {
+    return options.find_where(option => option.name == name.text) else {
+      message = "{stage.text} has no option named {name.text}"
+      fail Refusal { reason: :unknown_option, message, places: [name.place] }
+    }
+  }
+
+  // In `crop=height=3:4`, the 4 could be for the first option or for the one after height.
+  if position > 0 and arguments[position - 1].name is not none {
+    message = "a value with no name can't follow a named one"
+    fail Refusal { reason: :positional_after_named, message, places: [argument.place] }
+  }
+
+  if position >= options.size {
+    message = "{stage.text} takes {options.size.with_noun("option", "options")}"
+    fail Refusal { reason: :too_many_options, message, places: [argument.place] }
+  }
+
+  position
+}
+
+fn setting(stage: Word, option: OptionSpec, given: Argument?) -> Setting {
+  argument = given else {
+    value = option.default else {
+      message = "{stage.text} needs its option {option.name}"
+      fail Refusal { reason: :missing_option, message, places: [stage.place] }
+    }
+
+    return Setting { name: option.name, value, place: none }
+  }
+
+  if option.accepts.decode(argument.value.text) is some(value) and option.accepts.allows(value) {
+    return Setting { name: option.name, value, place: argument.place }
+  }
+
+  message = "{stage.text}'s option {option.name} has to be {option.accepts.description()}"
+  fail Refusal { reason: :bad_value, message, places: [argument.value.place] }
+}

@@ -1,0 +1,72 @@
+import ./refusal { Reason }
+import ./syntax
+
+fn scale_options() -> List<OptionSpec> {
+  [
+    OptionSpec { name: "width", accepts: :integer(1, 4096) },
+    OptionSpec { name: "gamma", accepts: :number(-1.0, 2.5), default: :number(1.0) },
+    OptionSpec { name: "fast", accepts: :flag, default: :flag(false) },
+    OptionSpec { name: "edge", accepts: :choice(["wrap", "hold"]), default: :text("hold") },
+    OptionSpec { name: "note", accepts: :text, default: :text("-") },
+  ]
+}
+
+fn settings(text: Str) -> List<Setting> {
+  call = syntax.read_calls(text)[0]
+  bind(call.name, scale_options(), call.arguments)
+}
+
+fn values(text: Str) -> Text { settings(text).map(each => "{each.value}").join(" ") }
+
+// Returns why the text is refused, and the parts of it that are blamed.
+fn blame(text: Str) -> (Reason, Text)? {
+  _ = settings(text) catch refusal {
+    return (refusal.reason, refusal.places.map(place => text[place.start..place.end]).join(" "))
+  }
+
+  none
+}
+
+fn complaint(text: Str) -> Text {
+  _ = settings(text) catch refusal { return refusal.message }
+  "accepted"
+}
+
+expect values("scale=8") == "8 1 false hold -"
+expect values("scale=8:0.5:true:wrap:hello") == "8 0.5 true wrap hello"
+expect values("scale=8:2:note=12:fast=1") == "8 2 true hold 12"
+expect values("scale=edge=wrap:fast=0:width='+8'") == "8 1 false wrap -"
+expect values("scale=1:-1:false") == "1 -1 false hold -"
+expect values("scale=4096:25e-1") == "4096 2.5 false hold -"
+
+test "a setting has its option's name and type, and a place if it was written" {
+  found = settings("scale=8:note=8")
+  expect found[0]
+    == Setting { name: "width", value: :integer(8), place: Place { start: 6, end: 7 } }
+  expect found[1] == Setting { name: "gamma", value: :number(1.0), place: none }
+  expect found[4] == Setting { name: "note", value: :text("8"), place: Place { start: 8, end: 14 } }
+}
+
+expect blame("scale") == (:missing_option, "scale")
+expect blame("scale=fast=1") == (:missing_option, "scale")
+expect blame("scale=8:size=3") == (:unknown_option, "size")
+expect blame("scale=8:width=8") == (:option_given_twice, "8 width=8")
+expect blame("scale=8:fast=1:note=x:fast=0") == (:option_given_twice, "fast=1 fast=0")
+expect blame("scale=width=8:2") == (:positional_after_named, "2")
+expect blame("scale=8:1:0:wrap:x:extra") == (:too_many_options, "extra")
+
+test "a whole number has to be whole and in range" {
+  value = each("0", "4097", "1.5", "1e2", "wide", "''", "99999999999999999999")
+  expect blame("scale={value}") == (:bad_value, value)
+}
+
+test "a number has to be in range" {
+  value = each("-1.01", "2.51", "nan", "inf", "1e999", "1x")
+  expect blame("scale=8:gamma={value}") == (:bad_value, value)
+}
+
+expect complaint("scale=0") == "scale's option width has to be a whole number from 1 to 4096"
+expect complaint("scale=8:3") == "scale's option gamma has to be a number from -1 to 2.5"
+expect complaint("scale=8:fast=2") == "scale's option fast has to be true or false"
+expect complaint("scale=8:edge=Wrap") == "scale's option edge has to be one of wrap, hold"
+expect complaint("scale=8:1:0:wrap:x:y") == "scale takes 5 options"
