@@ -1,0 +1,64 @@
+import ./options { Accepts, Value }
+
+fn flaw_of(stage: StageSpec) -> Flaw? {
+  var catalog = Catalog.new()
+  catalog.add(stage) catch bad {
+    expect bad.name == stage.name and catalog.get(stage.name) is none
+    return bad.flaw
+  }
+
+  expect catalog.get(stage.name) == stage
+  none
+}
+
+fn with_option(name: Str, accepts: Accepts, default: Value? = none) -> StageSpec {
+  StageSpec { name: "stage", options: [OptionSpec { name, accepts, default }] }
+}
+
+expect flaw_of(StageSpec { name: "stage" }) is none
+expect flaw_of(StageSpec { name: each("", "two words", "a,b") }) == :bad_name
+expect flaw_of(with_option("a=b", :text)) == :bad_option_name("a=b")
+expect flaw_of(with_option("n", :integer(1, 4), :integer(4))) is none
+expect flaw_of(with_option("n", :integer(1, 4), :integer(5))) == :bad_default("n")
+expect flaw_of(with_option("n", :number(0.0, 4.0), :integer(1))) == :bad_default("n")
+expect flaw_of(with_option("n", :number(0.0, 4.0), :number(0.0 / 0.0))) == :bad_default("n")
+expect flaw_of(with_option("n", :choice(["a"]), :text("b"))) == :bad_default("n")
+
+test "two options can't share a name" {
+  option = OptionSpec { name: "n", accepts: :flag }
+  expect flaw_of(StageSpec { name: "stage", options: [option, option] }) == :repeated_option("n")
+}
+
+test "only an integer option that can't be negative may count ports" {
+  ports: List<PortSpec> = [PortSpec { name: "in", type: "image", count_option: "n" }]
+  good = with_option("n", :integer(0, 4))
+  expect flaw_of(StageSpec { ..good, inputs: ports, outputs: ports }) is none
+
+  bad = each(
+    with_option("other", :integer(0, 4)),
+    with_option("n", :integer(-1, 4)),
+    with_option("n", :number(0.0, 4.0)),
+  )
+
+  expect flaw_of(StageSpec { ..bad, inputs: ports }) == :bad_count_option("n")
+  expect flaw_of(StageSpec { ..bad, outputs: ports }) == :bad_count_option("n")
+}
+
+test "a second stage of the same name is refused, and the first is kept" {
+  var catalog = Catalog.new()
+  first = with_option("n", :flag)
+  catalog.add(first)
+  expect catalog.add(StageSpec { name: "stage" }) fails BadStage { flaw: :already_added, .. }
+  expect catalog.get("stage") == first
+}
+
+expect "{BadStage { name: "mix", flaw: :repeated_option("n") }}"
+  == "can't add the stage mix: it has two options named n"
+
+test "a type fits itself, and another only as it was allowed to" {
+  var catalog = Catalog.new()
+  catalog.allow("mask", "gray")
+  catalog.allow("gray", "color")
+  expect catalog.is_compatible("sound", "sound") and catalog.is_compatible("mask", "gray")
+  expect not catalog.is_compatible("gray", "mask") and not catalog.is_compatible("mask", "color")
+}
