@@ -5,12 +5,14 @@ pub data Place { start: Size, end: Size } where start <= end
 
 pub type Reason =
   | syntax
+  | unknown_stage
   | unknown_option
   | too_many_options
   | positional_after_named
   | option_given_twice
   | missing_option
   | bad_value
+  | too_many_labels
 
 // The reason is for programs, and the message is for the person who wrote the text.
 pub data Refusal { reason: Reason, message: Text, places: List<Place> }
