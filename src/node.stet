@@ -18,6 +18,10 @@ pub data Node {
   follows_comma: Bool,
 }
 
+pub fn Node.ports(self, side: Side) -> read Ports {
+  if side is :input { @inputs } else { @outputs }
+}
+
 pub fn resolve(catalog: Catalog, call: Call) -> Node {
   stage = catalog.get(call.name.text) else {
     message = "there's no stage named {call.name.text}"

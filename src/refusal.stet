@@ -13,6 +13,8 @@ pub type Reason =
   | missing_option
   | bad_value
   | too_many_labels
+  | label_produced_twice
+  | label_consumed_twice
 
 // The reason is for programs, and the message is for the person who wrote the text.
 pub data Refusal { reason: Reason, message: Text, places: List<Place> }

@@ -1,0 +1,39 @@
+import ./sample
+
+// Lists each connection as stage.output>stage.input, and checks that both of its ends agree.
+fn links(text: Str) -> Text {
+  stages = wire(sample.nodes(text))
+  var found = List<Text>(), connected_inputs = 0
+  for at, each in stages {
+    connected_inputs += each.inputs.count(input => input.peer is not none)
+    for port, output in each.outputs {
+      to = output.peer else continue
+      expect stages[to.stage].inputs[to.port].peer == PortId { stage: at, port }
+      found.push("{at}.{port}>{to.stage}.{to.port}")
+    }
+  }
+
+  expect connected_inputs == found.size
+  found.join(" ")
+}
+
+fn blame(text: Str) -> Text {
+  sample.blame(text, each => { _ = wire(sample.nodes(each)) })
+}
+
+expect links("[in]split[a][b];[a]blur=2[c];[b][c]mix") == "0.0>1.0 0.1>2.0 1.0>2.1"
+expect links("[b][a]mix;split[a][b]") == "1.0>0.1 1.1>0.0"
+expect links("blur[a];[A]blur") == ""
+expect links("[in]blur;[in]blur") == ""
+
+expect blame("blur[a];blur[a];[a]blur") == "label_produced_twice [a]@4 [a]@12"
+expect blame("split=3[a][b][a];blur[a]") == "label_produced_twice [a]@7 [a]@13 [a]@21"
+expect blame("[a]blur;blur[a];[a]blur") == "label_consumed_twice [a]@0 [a]@16"
+expect blame("blur[a];[a][a]mix") == "label_consumed_twice [a]@8 [a]@11"
+
+test "a port is placed at its label, or else at its stage's name" {
+  inputs = wire(sample.nodes("[photo]cut"))[0].inputs
+  expect inputs.map(port => port.type) == ["image", "mask"]
+  expect inputs[0].label == "photo" and inputs[0].place == Place { start: 0, end: 7 }
+  expect inputs[1].label is none and inputs[1].place == Place { start: 7, end: 10 }
+}
