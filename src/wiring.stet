@@ -1,4 +1,4 @@
-// Decides which ports are connected: those that have the same label.
+// Decides which ports are connected: first by their labels, and then between neighbors.
 import ./node { Node, Side }
 import ./refusal { Place, Refusal }
 import ./stage { Port, PortId, Stage }
@@ -64,7 +64,21 @@ fn wire_side(nodes: [Node], at: Size, side: Side, partners: Map<Text, PortId>) -
     if ports.labels.get(port) is some(label) {
       Port { name, type, label: label.text, place: label.place, peer: partners.get(label.text) }
     } else {
-      Port { name, type, label: none, place: nodes[at].name.place, peer: none }
+      peer = implied_peer(nodes, side, PortId { stage: at, port })
+      Port { name, type, label: none, place: nodes[at].name.place, peer }
     }
   })
+}
+
+// Across a comma, the first unlabeled output feeds the first unlabeled input, and so on until one
+// side runs out.
+fn implied_peer(nodes: [Node], side: Side, id: PortId) -> PortId? {
+  neighbor = if side is :input { id.stage - 1 } else { id.stage + 1 }
+  if not (0 <= neighbor < nodes.size and nodes[max(neighbor, id.stage)].follows_comma) {
+    return none
+  }
+
+  facing = nodes[neighbor].ports(side.opposite())
+  port = facing.labels.size + (id.port - nodes[id.stage].ports(side).labels.size)
+  if port < facing.specs.size { PortId { stage: neighbor, port } } else { none }
 }

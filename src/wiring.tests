@@ -26,6 +26,21 @@ expect links("[b][a]mix;split[a][b]") == "1.0>0.1 1.1>0.0"
 expect links("blur[a];[A]blur") == ""
 expect links("[in]blur;[in]blur") == ""
 
+// A comma joins what it can, in order, and a semicolon joins nothing.
+expect links("camera,blur,screen") == "0.0>1.0 1.0>2.0"
+expect links("camera;screen") == ""
+expect links("split=3,mix=2") == "0.0>1.0 0.1>1.1"
+expect links("split=2,mix=3") == "0.0>1.0 0.1>1.1"
+expect links("split,blur,mix") == "0.0>1.0 1.0>2.0"
+expect links("screen,camera") == ""
+
+// Labels come first, even one whose partner is written later or doesn't exist.
+expect links("split[a],blur,[a]mix") == "0.0>2.0 0.1>1.0 1.0>2.1"
+expect links("camera,[late]mix;camera[late]") == "0.0>1.1 2.0>1.0"
+expect links("split[a][b],[b][a]mix") == "0.0>1.1 0.1>1.0"
+expect links("blur[out],blur") == ""
+expect links("blur,[in]blur") == ""
+
 expect blame("blur[a];blur[a];[a]blur") == "label_produced_twice [a]@4 [a]@12"
 expect blame("split=3[a][b][a];blur[a]") == "label_produced_twice [a]@7 [a]@13 [a]@21"
 expect blame("[a]blur;blur[a];[a]blur") == "label_consumed_twice [a]@0 [a]@16"
