@@ -15,6 +15,7 @@ pub type Reason =
   | too_many_labels
   | label_produced_twice
   | label_consumed_twice
+  | incompatible_types
 
 // The reason is for programs, and the message is for the person who wrote the text.
 pub data Refusal { reason: Reason, message: Text, places: List<Place> }

@@ -1,4 +1,5 @@
 // Decides which ports are connected: first by their labels, and then between neighbors.
+import ./catalog { Catalog }
 import ./node { Node, Side }
 import ./refusal { Place, Refusal }
 import ./stage { Port, PortId, Stage }
@@ -81,4 +82,19 @@ fn implied_peer(nodes: [Node], side: Side, id: PortId) -> PortId? {
   facing = nodes[neighbor].ports(side.opposite())
   port = facing.labels.size + (id.port - nodes[id.stage].ports(side).labels.size)
   if port < facing.specs.size { PortId { stage: neighbor, port } } else { none }
+}
+
+// Fails at the first connection whose output can't feed its input.
+pub fn check_types(catalog: Catalog, stages: [Stage]) {
+  for each in stages {
+    for input in each.inputs {
+      from = input.peer else continue
+      source = stages[from.stage]
+      output = source.outputs[from.port]
+      if not catalog.is_compatible(output.type, input.type) {
+        message = "{source.name} gives {output.type}, but {each.name} takes {input.type}"
+        fail Refusal { reason: :incompatible_types, message, places: [output.place, input.place] }
+      }
+    }
+  }
 }

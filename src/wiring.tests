@@ -18,7 +18,7 @@ fn links(text: Str) -> Text {
 }
 
 fn blame(text: Str) -> Text {
-  sample.blame(text, each => { _ = wire(sample.nodes(each)) })
+  sample.blame(text, each => { check_types(sample.studio(), wire(sample.nodes(each))) })
 }
 
 expect links("[in]split[a][b];[a]blur=2[c];[b][c]mix") == "0.0>1.0 0.1>2.0 1.0>2.1"
@@ -45,6 +45,16 @@ expect blame("blur[a];blur[a];[a]blur") == "label_produced_twice [a]@4 [a]@12"
 expect blame("split=3[a][b][a];blur[a]") == "label_produced_twice [a]@7 [a]@13 [a]@21"
 expect blame("[a]blur;blur[a];[a]blur") == "label_consumed_twice [a]@0 [a]@16"
 expect blame("blur[a];[a][a]mix") == "label_consumed_twice [a]@8 [a]@11"
+
+expect blame("edges,blur") == "accepted"
+expect blame("camera,edges[m];[photo][m]cut") == "accepted"
+expect blame("movie[picture],echo") == "accepted"
+expect blame("blur,echo") == "incompatible_types blur@0 echo@5"
+expect blame("[a]echo;blur[a]") == "incompatible_types [a]@12 [a]@0"
+expect blame("blur,[photo]cut") == "incompatible_types blur@0 cut@12"
+
+// The movie's second output would fit, but ports are paired by position.
+expect blame("movie,echo") == "incompatible_types movie@0 echo@6"
 
 test "a port is placed at its label, or else at its stage's name" {
   inputs = wire(sample.nodes("[photo]cut"))[0].inputs
