@@ -16,6 +16,7 @@ pub type Reason =
   | label_produced_twice
   | label_consumed_twice
   | incompatible_types
+  | stage_loop
 
 // The reason is for programs, and the message is for the person who wrote the text.
 pub data Refusal { reason: Reason, message: Text, places: List<Place> }
