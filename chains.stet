@@ -1,14 +1,51 @@
 // Parses one-line pipelines, such as `[in]split[a][b];[a]blur=2[c];[b][c]mix`, into typed stages
 // that are connected and ready to run.
+//
+// Add your stages to a Catalog, and call `parse`. README.md describes the syntax.
 
 pub module
 
+import ./src/catalog
+import ./src/node
+import ./src/options
+import ./src/order
+import ./src/plan
 import ./src/refusal
+import ./src/stage
 import ./src/syntax
+import ./src/wiring
 
-pub type Place = refusal.Place
-pub type Reason = refusal.Reason
+// What the caller registers.
+pub type Catalog = catalog.Catalog
+pub type StageSpec = catalog.StageSpec
+pub type PortSpec = catalog.PortSpec
+pub type OptionSpec = options.OptionSpec
+pub type Accepts = options.Accepts
+pub type BadStage = catalog.BadStage
+pub type Flaw = catalog.Flaw
+
+// What a chain string becomes.
+pub type Plan = plan.Plan
+pub type Connection = plan.Connection
+pub type Stage = stage.Stage
+pub type Port = stage.Port
+pub type PortId = stage.PortId
+pub type Side = node.Side
+pub type Setting = options.Setting
+pub type Value = options.Value
+
+// Why a chain string is refused.
 pub type Refusal = refusal.Refusal
+pub type Reason = refusal.Reason
+pub type Place = refusal.Place
+
+// Parses a chain string against the stages that are known, or fails at the first mistake it finds.
+pub fn parse(known: Catalog, text: Str) -> Plan fails Refusal {
+  nodes = syntax.read_calls(text).map(call => node.resolve(known, call))
+  stages = wiring.wire(nodes)
+  wiring.check_types(known, stages)
+  plan.assemble(order.runnable(stages))
+}
 
 // Returns an option's value as it has to be written in a chain string. Whatever the value holds,
 // it's read back as that one value, and can't add options, labels or stages.

@@ -1,6 +1,6 @@
 // Stages whose ports know what they're connected to.
 import ./node { Side }
-import ./options { Setting }
+import ./options { Setting, Value }
 import ./refusal { Place }
 
 // The index of a stage, and of a port among that stage's inputs or among its outputs.
@@ -21,4 +21,28 @@ pub data Stage {
 
 pub fn Stage.ports(self, side: Side) -> [Port] {
   if side is :input { @inputs } else { @outputs }
+}
+
+// Returns an option's value, whether it was written or is the default. It's none only if the
+// catalog gives the stage no such option. The four below also return none for an option of another
+// type.
+pub fn Stage.value(self, option: Str) -> read Value? {
+  (try @settings.first_where(setting => setting.name == option)).value
+}
+
+pub fn Stage.integer(self, option: Str) -> Int? {
+  if @value(option) is some(:integer(n)) { n } else { none }
+}
+
+pub fn Stage.number(self, option: Str) -> F64? {
+  if @value(option) is some(:number(x)) { x } else { none }
+}
+
+pub fn Stage.flag(self, option: Str) -> Bool? {
+  if @value(option) is some(:flag(is_on)) { is_on } else { none }
+}
+
+// Returns the value of a text or a choice.
+pub fn Stage.text(self, option: Str) -> Str? {
+  if @value(option) is some(:text(text)) { text } else { none }
 }
