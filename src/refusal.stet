@@ -1,4 +1,5 @@
 // What's wrong with a chain string, and where.
+import unicode
 
 // A stretch of the chain string, as byte offsets. The end is just past its last byte.
 pub data Place { start: Size, end: Size } where start <= end
@@ -26,4 +27,34 @@ pub Refusal is Shown {
     offsets = @places.map(place => "{place.start}").join(", ")
     "{@message} (at {if @places.size == 1 { "offset" } else { "offsets" }} {offsets})"
   }
+}
+
+// Returns three lines for a terminal: the message, the chain string that was refused, and carets
+// under the places involved. Line breaks and other control characters are shown as spaces.
+pub fn Refusal.explain(self, text: Str) -> Text {
+  require @places.all(place => place.end <= text.size)
+
+  // The extra item is for a mistake at the very end.
+  var is_blamed = List.filled(text.size + 1, false)
+  for place in @places {
+    for at in place.start..max(place.end, place.start + 1) { is_blamed[at] = true }
+  }
+
+  var carets = ""
+  for (at, c) in unicode.char_indices(text) {
+    carets.add((if is_blamed[at] { "^" } else { " " }).repeat(unicode.char_width(printable(c))))
+  }
+
+  if is_blamed[text.size] { carets.add("^") }
+  "{one_line(@message)}\n  {one_line(text)}\n  {carets.trim_end()}"
+}
+
+fn printable(c: Char) -> Char {
+  if c.is_unsafe_to_print() { ' ' } else { c }
+}
+
+fn one_line(text: Str) -> Text {
+  var line = ""
+  for c in text.chars { line.push_char(printable(c)) }
+  line
 }

@@ -1,0 +1,53 @@
+import /chains
+import ./sample
+
+fn explained(text: Str) -> List<Text> {
+  _ = chains.parse(sample.studio(), text) catch refusal {
+    return refusal.explain(text).lines().map(line => "{line}")
+  }
+
+  []
+}
+
+expect explained("split[a][b];[b]blur[a]")
+  == ["[a] is produced more than once", "  split[a][b];[b]blur[a]", "       ^^^           ^^^"]
+
+expect explained("blur,") == ["expected a stage's name", "  blur,", "       ^"]
+
+// The carets line up under wide characters, and nothing in the text can control the terminal.
+expect explained("[写真]blur,\n\techo")
+  == ["blur gives image, but echo takes sound", "  [写真]blur,  echo", "        ^^^^   ^^^^"]
+
+expect explained("[\u{1b}c]camera")
+  == ["camera has 0 inputs, so there's no port for [ c]", "  [ c]camera", "  ^^^^"]
+
+test "a refusal prints with its offsets" {
+  expect chains.parse(sample.studio(), "split[a][a]") fails refusal
+    and "{refusal}" == "[a] is produced more than once (at offsets 5, 8)"
+}
+
+type Piece = Int where 0 <= it < 16
+
+test "whatever is refused can be explained" (pieces: List<Piece>) {
+  choices = [
+    "blur",
+    "mix",
+    "split",
+    "echo",
+    "[a]",
+    "[é]",
+    ",",
+    ";",
+    "=",
+    ":",
+    "n=",
+    "3",
+    "'",
+    `\`,
+    " ",
+    "写",
+  ]
+  text = each("", "blur", "[a]mix=") + pieces.map(piece => choices[piece]).join("")
+  lines = explained(text)
+  expect lines.is_empty() or (lines.size == 3 and lines[2].has('^'))
+}
