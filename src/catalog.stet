@@ -1,5 +1,5 @@
 // The stages that a chain string may use, and which types of port may be connected.
-import ./options { OptionSpec }
+import ./options { OptionSpec, Setting }
 import ./syntax
 
 // One port, or as many as the integer option named by count_option says. That option's upper
@@ -42,11 +42,24 @@ pub BadStage is Shown {
 }
 
 pub type Catalog { stages: Map<Text, StageSpec>, conversions: Set<(Text, Text)> }
+  claim every _, stage in @stages { options.has_valid_defaults(stage.options) }
 
-pub fn Catalog.new() -> Catalog { Catalog { stages: Map(), conversions: Set() } }
+pub fn Catalog.new() -> Catalog {
+  claim every from: Text {
+    every to: Text { result.is_compatible(from, to) == (from == to) }
+  }
+
+  Catalog { stages: Map(), conversions: Set() }
+}
 
 // Registers a stage. If it fails, the catalog is left as it was.
 pub fn Catalog.add(edit self, take stage: StageSpec) fails BadStage {
+  claim if succeeds {
+    identical(@get(old stage.name), some(old stage))
+  } else {
+    identical(self, old self)
+  }
+
   if @stages.has(stage.name) { fail BadStage { name: stage.name, flaw: :already_added } }
   if first_flaw(stage) is some(flaw) { fail BadStage { name: stage.name, flaw } }
   @stages[stage.name] = stage
@@ -57,6 +70,13 @@ pub fn Catalog.get(self, name: Str) -> read StageSpec? { @stages.get(name) }
 // Lets outputs of one type feed inputs of another. That doesn't allow the reverse, and two such
 // steps don't add up to a third.
 pub fn Catalog.allow(edit self, output_type: Str, input_type: Str) {
+  claim every from: Text {
+    every to: Text {
+      @is_compatible(from, to)
+        == ((old self).is_compatible(from, to) or (from == output_type and to == input_type))
+    }
+  }
+
   @conversions.add((output_type, input_type))
 }
 
@@ -66,6 +86,8 @@ pub fn Catalog.is_compatible(self, output_type: Str, input_type: Str) -> Bool {
 }
 
 fn first_flaw(stage: StageSpec) -> Flaw? {
+  claim if result is none { options.has_valid_defaults(stage.options) }
+
   if not syntax.is_name(stage.name) { return :bad_name }
 
   for index, option in stage.options {
@@ -90,3 +112,8 @@ fn first_flaw(stage: StageSpec) -> Flaw? {
 }
 
 fn can_count(option: OptionSpec) -> Bool { option.accepts is :integer(low, _) and low >= 0 }
+
+// There's a stage of this name, and these are valid settings for it.
+pub spec fn Catalog.accepts(self, name: Str, settings: [Setting]) -> Bool {
+  @get(name) is some(stage) and options.conforms(settings, stage.options)
+}

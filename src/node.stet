@@ -27,6 +27,16 @@ pub fn Node.ports(self, side: Side) -> read Ports {
 }
 
 pub fn resolve(catalog: Catalog, call: Call) -> Node {
+  claim if succeeds {
+    result.name == call.name and result.follows_comma == call.follows_comma
+  }
+
+  claim if succeeds {
+    result.inputs.labels == call.input_labels and result.outputs.labels == call.output_labels
+  }
+
+  claim if succeeds { catalog.accepts(result.name.text, result.settings) }
+
   stage = catalog.get(call.name.text) else {
     message = "there's no stage named {call.name.text}"
     fail Refusal { reason: :unknown_stage, message, places: [call.name.place] }

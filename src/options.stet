@@ -61,8 +61,39 @@ pub data Setting { name: Text, value: Value, place: Place? }
 
 // Returns a setting for each of the options, in their order.
 pub fn bind(stage: Word, options: [OptionSpec], arguments: [Argument]) -> List<Setting> {
+  claim if succeeds { result.size == options.size }
+  claim if succeeds and has_valid_defaults(options) { conforms(result, options) }
+
+  // No argument is dropped or overridden.
+  claim if succeeds {
+    every position, argument in arguments {
+      target(options, argument, position) is some(index)
+        and index < options.size
+        and identical(options[index].accepts.decode(argument.value.text), some(result[index].value))
+    }
+  }
+
+  // An option that no argument is for has its default.
+  claim if succeeds {
+    every index, option in options {
+      identical(option.default, some(result[index].value))
+        or any position, argument in arguments { target(options, argument, position) == index }
+    }
+  }
+
   var given = List<Argument?>.filled(options.size, none)
   for position, argument in arguments {
+    invariant given.size == options.size
+    invariant every done in 0..position {
+      target(options, arguments[done], done) is some(at)
+        and at < given.size
+        and given[at] == arguments[done]
+    }
+
+    invariant every at, slot in given {
+      slot is none or any done in 0..position { target(options, arguments[done], done) == at }
+    }
+
     index = option_index(stage, options, arguments, position)
     if given[index] is some(earlier) {
       message = "{stage.text}'s option {options[index].name} is given twice"
@@ -72,11 +103,18 @@ pub fn bind(stage: Word, options: [OptionSpec], arguments: [Argument]) -> List<S
     given[index] = argument
   }
 
-  List.filled_by(options.size, index => setting(stage, options[index], given[index]))
+  settings = List.filled_by(options.size, index => setting(stage, options[index], given[index]))
+  prove every index, option in options { is_set_from(settings[index], option, given[index]) }
+  settings
 }
 
 // Returns which option the argument at this position is for.
 fn option_index(stage: Word, options: [OptionSpec], arguments: [Argument], position: Size) -> Size {
+  require position < arguments.size
+  claim if succeeds {
+    result < options.size and target(options, arguments[position], position) == result
+  }
+
   argument = arguments[position]
   if argument.name is some(name) {
     return options.find_where(option => option.name == name.text) else {
@@ -100,6 +138,8 @@ fn option_index(stage: Word, options: [OptionSpec], arguments: [Argument], posit
 }
 
 fn setting(stage: Word, option: OptionSpec, given: Argument?) -> Setting {
+  claim if succeeds { is_set_from(result, option, given) }
+
   argument = given else {
     value = option.default else {
       message = "{stage.text} needs its option {option.name}"
@@ -115,4 +155,31 @@ fn setting(stage: Word, option: OptionSpec, given: Argument?) -> Setting {
 
   message = "{stage.text}'s option {option.name} has to be {option.accepts.description()}"
   fail Refusal { reason: :bad_value, message, places: [argument.value.place] }
+}
+
+// The index of the option that an argument is for.
+spec fn target(options: [OptionSpec], argument: Argument, position: Int) -> Int? {
+  name = argument.name else return position
+  options.find_where(option => option.name == name.text)
+}
+
+pub spec fn has_valid_defaults(options: [OptionSpec]) -> Bool {
+  every option in options {
+    if option.default is some(value) { option.accepts.allows(value) }
+  }
+}
+
+// There's a setting for each option, with a value that the option accepts.
+pub spec fn conforms(settings: [Setting], options: [OptionSpec]) -> Bool {
+  settings.size == options.size and every index, option in options {
+    settings[index].name == option.name and option.accepts.allows(settings[index].value)
+  }
+}
+
+spec fn is_set_from(found: Setting, option: OptionSpec, given: Argument?) -> Bool {
+  if given is some(argument) {
+    identical(option.accepts.decode(argument.value.text), some(found.value))
+  } else {
+    identical(option.default, some(found.value))
+  }
 }
