@@ -46,3 +46,8 @@ pub fn Stage.flag(self, option: Str) -> Bool? {
 pub fn Stage.text(self, option: Str) -> Str? {
   if @value(option) is some(:text(text)) { text } else { none }
 }
+
+// This port comes before the given one, in a walk through each stage's ports in turn.
+pub spec fn PortId.is_before(self, stage: Int, port: Int) -> Bool {
+  @stage < stage or (@stage == stage and @port < port)
+}

@@ -1,11 +1,40 @@
 // Decides which ports are connected: first by their labels, and then between neighbors.
 import ./catalog { Catalog }
-import ./node { Node, Side }
+import ./node { Node, Ports, Side }
 import ./refusal { Place, Refusal }
+import ./rules
 import ./stage { Port, PortId, Stage }
 
 // Returns a stage for each node, in the same order.
 pub fn wire(nodes: [Node]) -> List<Stage> {
+  claim fails
+    == not (has_distinct_labels(nodes, :output, _ => true)
+      and has_distinct_labels(nodes, :input, label => is_produced(nodes, label)))
+  claim if succeeds {
+    result.size == nodes.size and every at, each in nodes { is_made_from(result[at], each) }
+  }
+
+  // These are all of the connections, and the only ones.
+  claim if succeeds {
+    every from: PortId {
+      every to: PortId {
+        rules.has_peer(result, :input, to, from) == belong_together(nodes, from, to)
+      }
+    }
+  }
+
+  claim if succeeds {
+    every from: PortId {
+      every to: PortId {
+        rules.has_peer(result, :output, from, to) == belong_together(nodes, from, to)
+      }
+    }
+  }
+
+  claim if succeeds { rules.is_paired(result) }
+  claim if succeeds { rules.honors_labels(result) }
+  claim if succeeds { rules.produces_labels_once(result) }
+
   producers = index_labels(nodes, :output, _ => true)
 
   // A label that nothing produces comes from outside, and any number of inputs may ask for it.
@@ -22,9 +51,41 @@ pub fn wire(nodes: [Node]) -> List<Stage> {
 
 // Finds the port that has each wanted label on this side, and fails if several have it.
 fn index_labels(nodes: [Node], side: Side, is_wanted: fn(Str) -> Bool) -> Map<Text, PortId> {
+  claim fails == not has_distinct_labels(nodes, side, is_wanted)
+  claim if succeeds {
+    every label, id in result { is_wanted(label) and label_of(nodes, side, id) == label }
+  }
+
+  claim if succeeds {
+    every id: PortId {
+      if label_of(nodes, side, id) is some(label) and is_wanted(label) { result.get(label) == id }
+    }
+  }
+
   var found = Map<Text, PortId>()
   for at, each in nodes {
+    invariant every text, id in found {
+      is_wanted(text) and label_of(nodes, side, id) == text and id.stage < at
+    }
+
+    invariant every id: PortId {
+      if id.stage < at and label_of(nodes, side, id) is some(text) and is_wanted(text) {
+        found.get(text) == id
+      }
+    }
+
     for port, label in each.ports(side).labels {
+      invariant every text, id in found {
+        is_wanted(text) and label_of(nodes, side, id) == text and id.is_before(at, port)
+      }
+
+      invariant every id: PortId {
+        if id.is_before(at, port) and label_of(nodes, side, id) is some(text) and is_wanted(text) {
+          found.get(text) == id
+        }
+      }
+
+      prove label_of(nodes, side, PortId { stage: at, port }) == label.text
       if not is_wanted(label.text) { continue }
       if found.has(label.text) { fail repeated_label(nodes, side, label.text) }
       found[label.text] = PortId { stage: at, port }
@@ -86,6 +147,8 @@ fn implied_peer(nodes: [Node], side: Side, id: PortId) -> PortId? {
 
 // Fails at the first connection whose output can't feed its input.
 pub fn check_types(catalog: Catalog, stages: [Stage]) {
+  claim succeeds == rules.has_compatible_types(catalog, stages)
+
   for each in stages {
     for input in each.inputs {
       from = input.peer else continue
@@ -96,5 +159,59 @@ pub fn check_types(catalog: Catalog, stages: [Stage]) {
         fail Refusal { reason: :incompatible_types, message, places: [output.place, input.place] }
       }
     }
+  }
+}
+
+// The claims above are written in terms of these definitions.
+
+// An output and an input belong together if they have the same label, or if they're equally far
+// into the unlabeled ports on the two sides of a comma.
+spec fn belong_together(nodes: [Node], from: PortId, to: PortId) -> Bool {
+  if not (has_port(nodes, :output, from) and has_port(nodes, :input, to)) { return false }
+  if label_of(nodes, :output, from) is some(label) { return label_of(nodes, :input, to) == label }
+
+  to.stage == from.stage + 1
+    and nodes[to.stage].follows_comma
+    and to.port - nodes[to.stage].inputs.labels.size
+      == from.port - nodes[from.stage].outputs.labels.size
+}
+
+spec fn has_port(nodes: [Node], side: Side, id: PortId) -> Bool {
+  id.stage < nodes.size and id.port < nodes[id.stage].ports(side).specs.size
+}
+
+spec fn label_of(nodes: [Node], side: Side, id: PortId) -> Text? {
+  if id.stage < nodes.size and id.port < nodes[id.stage].ports(side).labels.size {
+    nodes[id.stage].ports(side).labels[id.port].text
+  } else {
+    none
+  }
+}
+
+spec fn is_produced(nodes: [Node], label: Str) -> Bool {
+  any id: PortId { label_of(nodes, :output, id) == label }
+}
+
+spec fn has_distinct_labels(nodes: [Node], side: Side, is_wanted: fn(Str) -> Bool) -> Bool {
+  every a: PortId {
+    every b: PortId {
+      if label_of(nodes, side, a) is some(label) and is_wanted(label) {
+        a == b or label_of(nodes, side, b) != label
+      }
+    }
+  }
+}
+
+spec fn is_made_from(made: Stage, from: Node) -> Bool {
+  made.name == from.name.text
+    and made.place == from.name.place
+    and identical(made.settings, from.settings)
+    and are_made_from(made.inputs, from.inputs)
+    and are_made_from(made.outputs, from.outputs)
+}
+
+spec fn are_made_from(made: [Port], from: Ports) -> Bool {
+  made.size == from.specs.size and every at, port in made {
+    port.type == from.specs[at].type and port.label == from.labels.get(at)?.text
   }
 }
