@@ -61,3 +61,12 @@ pub spec fn has_compatible_types(catalog: Catalog, stages: [Stage]) -> Bool {
     }
   }
 }
+
+// Each stage comes after all that feed it, so there's no loop.
+pub spec fn is_runnable(stages: [Stage]) -> Bool {
+  every at, each in stages {
+    every input in each.inputs {
+      if input.peer is some(from) { from.stage < at }
+    }
+  }
+}
