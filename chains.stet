@@ -41,6 +41,17 @@ pub type Place = refusal.Place
 
 // Parses a chain string against the stages that are known, or fails at the first mistake it finds.
 pub fn parse(known: Catalog, text: Str) -> Plan fails Refusal {
+  // Plan's own claims say how its ports are connected. These are the ones that need the catalog.
+  claim if succeeds {
+    every link in result.connections {
+      known.is_compatible(result.output(link.from).type, result.input(link.to).type)
+    }
+  }
+
+  claim if succeeds {
+    every each in result.stages { known.accepts(each.name, each.settings) }
+  }
+
   nodes = syntax.read_calls(text).map(call => node.resolve(known, call))
   stages = wiring.wire(nodes)
   wiring.check_types(known, stages)

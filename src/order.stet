@@ -1,13 +1,21 @@
 // Puts stages in an order in which they can run.
 import graph { Graph }
+import ./catalog { Catalog }
+import ./node { Side }
 import ./refusal { Refusal }
 import ./rules
 import ./stage { Port, PortId, Stage }
 
 // Returns the stages with each after all that feed it, and their peers renumbered to match.
 pub fn runnable(stages: [Stage]) -> List<Stage> {
-  proved require rules.is_paired(stages)
-  claim if succeeds { rules.is_runnable(result) }
+  proved require rules.is_wired(stages)
+  claim if succeeds { rules.is_runnable(result) and rules.is_wired(result) }
+  claim if succeeds {
+    every known: Catalog {
+      if rules.has_compatible_types(known, stages) { rules.has_compatible_types(known, result) }
+    }
+  }
+
   claim if succeeds {
     any moves: Moves { is_rearranged(stages, result, moves) }
   }
@@ -16,6 +24,7 @@ pub fn runnable(stages: [Stage]) -> List<Stage> {
   rearranged = rearrange(stages, moves)
   prove is_rearranged(stages, rearranged, moves)
   proof feeders_end_up_first(stages, rearranged, moves)
+  proof keeps_the_rules(stages, rearranged, moves)
   rearranged
 }
 
@@ -203,5 +212,58 @@ proof fn feeders_end_up_first(before: [Stage], after: [Stage], moves: Moves) {
     spec id = PortId { stage: moves.origin[to], port }
     prove is_renumbered(before[id.stage].inputs, each.inputs, moves)
     prove feeder(before, id) == before[id.stage].inputs[port].peer?.stage
+  }
+}
+
+proof fn keeps_the_rules(before: [Stage], after: [Stage], moves: Moves) {
+  require is_rearranged(before, after, moves), rules.is_wired(before)
+  claim rules.is_wired(after)
+  claim every known: Catalog {
+    if rules.has_compatible_types(known, before) { rules.has_compatible_types(known, after) }
+  }
+
+  prove every from: PortId {
+    every to: PortId {
+      rules.has_peer(after, :output, from, to) == rules.has_peer(after, :input, to, from)
+    }
+  } by {
+    was_the_same_port(before, after, moves, :output, from)
+    was_the_same_port(before, after, moves, :input, to)
+    prove rules.has_peer(before, :output, moves.undo(from), moves.undo(to))
+      == rules.has_peer(before, :input, moves.undo(to), moves.undo(from))
+  }
+
+  prove every from: PortId {
+    every to: PortId { rules.honors_label(after, from, to) }
+  } by {
+    was_the_same_port(before, after, moves, :output, from)
+    was_the_same_port(before, after, moves, :input, to)
+    prove rules.honors_label(before, moves.undo(from), moves.undo(to))
+  }
+
+  prove every a: PortId {
+    every b: PortId { not rules.clash(after, a, b) }
+  } by {
+    was_the_same_port(before, after, moves, :output, a)
+    was_the_same_port(before, after, moves, :output, b)
+    prove not rules.clash(before, moves.undo(a), moves.undo(b))
+  }
+}
+
+spec fn Moves.undo(self, id: PortId) -> PortId {
+  PortId { stage: @origin.get(id.stage) else id.stage, port: id.port }
+}
+
+proof fn was_the_same_port(before: [Stage], after: [Stage], moves: Moves, side: Side, id: PortId) {
+  require is_rearranged(before, after, moves)
+
+  spec was = moves.undo(id)
+  claim rules.has_port(after, side, id) == rules.has_port(before, side, was)
+  claim if rules.has_port(after, side, id) {
+    now = after[id.stage].ports(side)[id.port]
+    then = before[was.stage].ports(side)[was.port]
+    now.label == then.label
+      and now.type == then.type
+      and if now.peer is some(peer) { then.peer == moves.undo(peer) } else { then.peer is none }
   }
 }

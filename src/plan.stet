@@ -1,5 +1,6 @@
 // What a chain string is parsed into.
 import ./node { Side }
+import ./rules
 import ./stage { Port, PortId, Stage }
 
 // From an output to the input that it feeds.
@@ -14,6 +15,24 @@ pub type Plan {
   pub readonly open_inputs: List<PortId>,
   pub readonly open_outputs: List<PortId>,
 }
+  // Each port is connected once or listed as open, and nothing else is listed.
+  claim every id: PortId {
+    @connections.count(each => each.to == id) + @open_inputs.count_of(id)
+      == Int(rules.has_port(@stages, :input, id))
+  }
+  claim every id: PortId {
+    @connections.count(each => each.from == id) + @open_outputs.count_of(id)
+      == Int(rules.has_port(@stages, :output, id))
+  }
+
+  // The lists agree with the ports' peers.
+  claim rules.is_paired(@stages)
+  claim every each in @connections { rules.has_peer(@stages, :input, each.to, each.from) }
+  claim every id in @open_inputs { rules.has_peer(@stages, :input, id, none) }
+  claim every id in @open_outputs { rules.has_peer(@stages, :output, id, none) }
+
+  claim rules.is_runnable(@stages)
+  claim rules.honors_labels(@stages) and rules.produces_labels_once(@stages)
 
 pub Plan is Equal
 
@@ -24,6 +43,9 @@ pub fn Plan.input(self, id: PortId) -> read Port { @stages[id.stage].inputs[id.p
 pub fn Plan.output(self, id: PortId) -> read Port { @stages[id.stage].outputs[id.port] }
 
 pub fn assemble(take stages: List<Stage>) -> Plan {
+  proved require rules.is_wired(stages) and rules.is_runnable(stages)
+  claim identical(result.stages, old stages)
+
   Plan {
     connections: list_connections(stages),
     open_inputs: list_open(stages, :input),
@@ -33,9 +55,24 @@ pub fn assemble(take stages: List<Stage>) -> Plan {
 }
 
 fn list_connections(stages: [Stage]) -> List<Connection> {
+  proved require rules.is_paired(stages)
+  claim every link in result { rules.has_peer(stages, :input, link.to, link.from) }
+  claim every id: PortId {
+    result.count(link => link.to == id) == Int(rules.peer_of(stages, :input, id) is not none)
+  }
+
+  claim every id: PortId {
+    result.count(link => link.from == id) == Int(rules.peer_of(stages, :output, id) is not none)
+  }
+
   var found = List<Connection>()
   for at, each in stages {
+    invariant lists_connections_before(stages, found, at, 0)
+
     for port, input in each.inputs {
+      invariant lists_connections_before(stages, found, at, port)
+
+      prove rules.has_peer(stages, :input, PortId { stage: at, port }, input.peer)
       from = input.peer else continue
       found.push(Connection { from, to: PortId { stage: at, port } })
     }
@@ -45,13 +82,38 @@ fn list_connections(stages: [Stage]) -> List<Connection> {
 }
 
 fn list_open(stages: [Stage], side: Side) -> List<PortId> {
+  claim every id: PortId {
+    result.count_of(id) == Int(rules.has_peer(stages, side, id, none))
+  }
+
   var found = List<PortId>()
   for at, each in stages {
+    invariant every id: PortId {
+      found.count_of(id) == Int(id.stage < at and rules.has_peer(stages, side, id, none))
+    }
+
     for port, candidate in each.ports(side) {
+      invariant every id: PortId {
+        found.count_of(id) == Int(id.is_before(at, port) and rules.has_peer(stages, side, id, none))
+      }
+
       if candidate.peer is none { found.push(PortId { stage: at, port }) }
     }
   }
 
   found.sort_by(id => stages[id.stage].place.start)
   found
+}
+
+// The list has one connection for each connected input before this one, and no others.
+spec fn lists_connections_before(stages: [Stage], found: [Connection], at: Int, port: Int) -> Bool {
+  (every link in found { rules.has_peer(stages, :input, link.to, link.from) })
+    and (every id: PortId {
+      found.count(link => link.to == id)
+        == Int(id.is_before(at, port) and rules.peer_of(stages, :input, id) is not none)
+    })
+    and every id: PortId {
+      found.count(link => link.from == id)
+        == Int(rules.peer_of(stages, :output, id) is some(to) and to.is_before(at, port))
+    }
 }

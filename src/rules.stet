@@ -7,14 +7,17 @@ pub spec fn has_port(stages: [Stage], side: Side, id: PortId) -> Bool {
   id.stage < stages.size and id.port < stages[id.stage].ports(side).size
 }
 
+pub spec fn peer_of(stages: [Stage], side: Side, id: PortId) -> PortId? {
+  if has_port(stages, side, id) { stages[id.stage].ports(side)[id.port].peer } else { none }
+}
+
 // There is such a port, and this is its peer.
 pub spec fn has_peer(stages: [Stage], side: Side, id: PortId, peer: PortId?) -> Bool {
   has_port(stages, side, id) and stages[id.stage].ports(side)[id.port].peer == peer
 }
 
-// There is such a port, and this is its label.
-pub spec fn has_label(stages: [Stage], side: Side, id: PortId, label: Text?) -> Bool {
-  has_port(stages, side, id) and stages[id.stage].ports(side)[id.port].label == label
+pub spec fn is_wired(stages: [Stage]) -> Bool {
+  is_paired(stages) and honors_labels(stages) and produces_labels_once(stages)
 }
 
 // Both ends of every connection exist and name each other, so no port has two partners.
@@ -26,29 +29,35 @@ pub spec fn is_paired(stages: [Stage]) -> Bool {
   }
 }
 
-// Ports with the same label are connected, and a labeled port is connected to no other kind.
 pub spec fn honors_labels(stages: [Stage]) -> Bool {
   every from: PortId {
-    every to: PortId {
-      if has_port(stages, :output, from) and has_port(stages, :input, to) {
-        output = stages[from.stage].outputs[from.port]
-        input = stages[to.stage].inputs[to.port]
-        if output.label is not none or input.label is not none {
-          (input.peer == from) == (output.label == input.label)
-        }
-      }
-    }
+    every to: PortId { honors_label(stages, from, to) }
   }
+}
+
+// If either port has a label, the two are connected exactly when their labels are the same.
+pub spec fn honors_label(stages: [Stage], from: PortId, to: PortId) -> Bool {
+  if not (has_port(stages, :output, from) and has_port(stages, :input, to)) { return true }
+
+  output = stages[from.stage].outputs[from.port]
+  input = stages[to.stage].inputs[to.port]
+  (output.label is none and input.label is none)
+    or (input.peer == from) == (output.label == input.label)
 }
 
 pub spec fn produces_labels_once(stages: [Stage]) -> Bool {
   every a: PortId {
-    every b: PortId {
-      if has_port(stages, :output, a) and stages[a.stage].outputs[a.port].label is some(label) {
-        a == b or not has_label(stages, :output, b, label)
-      }
-    }
+    every b: PortId { not clash(stages, a, b) }
   }
+}
+
+// Two different outputs have the same label.
+pub spec fn clash(stages: [Stage], a: PortId, b: PortId) -> Bool {
+  a != b
+    and has_port(stages, :output, a)
+    and has_port(stages, :output, b)
+    and stages[a.stage].outputs[a.port].label is some(label)
+    and stages[b.stage].outputs[b.port].label == label
 }
 
 pub spec fn has_compatible_types(catalog: Catalog, stages: [Stage]) -> Bool {
