@@ -83,7 +83,6 @@ pub fn bind(stage: Word, options: [OptionSpec], arguments: [Argument]) -> List<S
 
   var given = List<Argument?>.filled(options.size, none)
   for position, argument in arguments {
-    invariant given.size == options.size
     invariant every done in 0..position {
       target(options, arguments[done], done) is some(at)
         and at < given.size

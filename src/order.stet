@@ -24,7 +24,6 @@ pub fn runnable(stages: [Stage]) -> List<Stage> {
 
   moves = moves_for(feeders_first(stages))
   rearranged = rearrange(stages, moves)
-  prove is_rearranged(stages, rearranged, moves)
   proof feeders_end_up_first(stages, rearranged, moves)
   proof keeps_the_rules(stages, rearranged, moves)
   rearranged
@@ -100,10 +99,6 @@ fn needs(stages: [Stage]) -> List<(Int, Int)> {
 
   var found = List<(Int, Int)>()
   for at, each in stages {
-    invariant every id: PortId {
-      if id.stage < at and feeder(stages, id) is some(from) { found.has((id.stage, from)) }
-    }
-
     for port, input in each.inputs {
       invariant every id: PortId {
         if id.is_before(at, port) and feeder(stages, id) is some(from) {

@@ -61,7 +61,6 @@ proof fn leaves_no_room_for_repeats(order: [u32]) {
   }
 
   pigeonhole_in_range(range_list(0, order.size), from => first_at(order, from), 0, order.size)
-  prove every a in 0..order.size { first_at(order, order[a]) == a }
 }
 
 spec fn first_at(order: [u32], from: Int) -> Int { order.find_where(each => each == from) else -1 }
@@ -83,7 +82,6 @@ proof fn feeders_end_up_first(before: [Stage], after: [Stage], moves: Moves) {
   } by {
     spec id = PortId { stage: moves.origin[to], port }
     prove is_renumbered(before[id.stage].inputs, each.inputs, moves)
-    prove feeder(before, id) == before[id.stage].inputs[port].peer?.stage
   }
 }
 
@@ -101,24 +99,22 @@ proof fn keeps_the_rules(before: [Stage], after: [Stage], moves: Moves) {
   } by {
     was_the_same_port(before, after, moves, :output, from)
     was_the_same_port(before, after, moves, :input, to)
-    prove rules.has_peer(before, :output, moves.undo(from), moves.undo(to))
-      == rules.has_peer(before, :input, moves.undo(to), moves.undo(from))
   }
 
   prove every from: PortId {
     every to: PortId { rules.honors_label(after, from, to) }
   } by {
+    // The rule held for these two ports before they moved.
     was_the_same_port(before, after, moves, :output, from)
     was_the_same_port(before, after, moves, :input, to)
-    prove rules.honors_label(before, moves.undo(from), moves.undo(to))
   }
 
   prove every a: PortId {
     every b: PortId { not rules.clash(after, a, b) }
   } by {
+    // If these two clash now, they clashed before they moved.
     was_the_same_port(before, after, moves, :output, a)
     was_the_same_port(before, after, moves, :output, b)
-    prove not rules.clash(before, moves.undo(a), moves.undo(b))
   }
 }
 

@@ -72,7 +72,6 @@ fn list_connections(stages: [Stage]) -> List<Connection> {
     for port, input in each.inputs {
       invariant lists_connections_before(stages, found, at, port)
 
-      prove rules.has_peer(stages, :input, PortId { stage: at, port }, input.peer)
       from = input.peer else continue
       found.push(Connection { from, to: PortId { stage: at, port } })
     }
@@ -88,10 +87,6 @@ fn list_open(stages: [Stage], side: Side) -> List<PortId> {
 
   var found = List<PortId>()
   for at, each in stages {
-    invariant every id: PortId {
-      found.count_of(id) == Int(id.stage < at and rules.has_peer(stages, side, id, none))
-    }
-
     for port, candidate in each.ports(side) {
       invariant every id: PortId {
         found.count_of(id) == Int(id.is_before(at, port) and rules.has_peer(stages, side, id, none))

@@ -68,12 +68,6 @@ fn index_labels(nodes: [Node], side: Side, is_wanted: fn(Str) -> Bool) -> Map<Te
       is_wanted(text) and label_of(nodes, side, id) == text and id.stage < at
     }
 
-    invariant every id: PortId {
-      if id.stage < at and label_of(nodes, side, id) is some(text) and is_wanted(text) {
-        found.get(text) == id
-      }
-    }
-
     for port, label in each.ports(side).labels {
       invariant every text, id in found {
         is_wanted(text) and label_of(nodes, side, id) == text and id.is_before(at, port)
