@@ -52,6 +52,17 @@ pub fn parse(known: Catalog, text: Str) -> Plan fails Refusal {
     every each in result.stages { known.accepts(each.name, each.settings) }
   }
 
+  // No stage is lost or added on the way from the text to the plan.
+  claim if succeeds and syntax.read_calls(text) returns calls {
+    result.stages.size == calls.size and every call in calls {
+      any each in result.stages {
+        each.name == call.name.text and each.place == call.name.place
+      }
+    }
+  }
+
+  claim terminates
+
   nodes = syntax.read_calls(text).map(call => node.resolve(known, call))
   stages = wiring.wire(nodes)
   wiring.check_types(known, stages)

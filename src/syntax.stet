@@ -49,6 +49,8 @@ pub fn read_calls(text: Str) -> List<Call> {
 }
 
 fn read_call(edit input: Scanner, follows_comma: Bool) -> Call {
+  claim input.remaining() <= old input.remaining()
+
   input_labels = read_labels(edit input)
   name = read_name(edit input) else fail expected(input, "a stage's name")
 
@@ -62,6 +64,8 @@ fn read_call(edit input: Scanner, follows_comma: Bool) -> Call {
 }
 
 fn read_name(edit input: Scanner) -> Word? {
+  claim input.remaining() <= old input.remaining()
+
   start = token_start(edit input)
   text: Text = input.eat_while(name_bytes)
   if text.is_empty() { return none }
@@ -69,6 +73,8 @@ fn read_name(edit input: Scanner) -> Word? {
 }
 
 fn read_labels(edit input: Scanner) -> List<Word> {
+  claim input.remaining() <= old input.remaining()
+
   var labels = List<Word>()
   loop {
     start = token_start(edit input)
@@ -83,6 +89,8 @@ fn read_labels(edit input: Scanner) -> List<Word> {
 }
 
 fn read_argument(edit input: Scanner) -> Argument {
+  claim input.remaining() <= old input.remaining()
+
   start = token_start(edit input)
 
   // Only the "=" after a word tells an option's name from a value.
@@ -99,6 +107,8 @@ fn read_argument(edit input: Scanner) -> Argument {
 // A value is any mix of plain characters, 'quoted runs' and characters escaped by a backslash.
 // Plain whitespace at either end isn't part of it.
 fn read_value(edit input: Scanner) -> Word {
+  claim input.remaining() <= old input.remaining()
+
   start = token_start(edit input)
   var text = "", end = start
   loop {
@@ -136,6 +146,8 @@ pub fn quote(value: Str) -> Text { "'{value.replace("'", `'\''`)}'" }
 
 // Skips whitespace, and returns the offset of what follows it.
 fn token_start(edit input: Scanner) -> Size {
+  claim input.remaining() <= old input.remaining()
+
   _ = input.skip_to_token()
   input.offset()
 }
