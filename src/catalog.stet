@@ -34,7 +34,8 @@ pub BadStage is Shown {
       :bad_option_name(option) => "a chain string can't spell its option {option}"
       :repeated_option(option) => "it has two options named {option}"
       :bad_default(option) => "its option {option} doesn't accept its own default"
-      :bad_count_option(option) => "{option} has to be an integer option that can't be negative"
+      :bad_count_option(option) =>
+        "{option} has to be an integer option with an upper bound, and not negative"
     }
 
     "can't add the stage {@name}: {why}"
@@ -111,7 +112,10 @@ fn first_flaw(stage: StageSpec) -> Flaw? {
   none
 }
 
-fn can_count(option: OptionSpec) -> Bool { option.accepts is :integer(low, _) and low >= 0 }
+// With a bound such as `Int.max_value()`, a chain string could ask for a list that can't exist.
+fn can_count(option: OptionSpec) -> Bool {
+  option.accepts is :integer(low, high) and low >= 0 and Size.of(high) is not none
+}
 
 // There's a stage of this name, and these are valid settings for it.
 pub spec fn Catalog.accepts(self, name: Str, settings: [Setting]) -> Bool {

@@ -29,7 +29,7 @@ test "two options can't share a name" {
   expect flaw_of(StageSpec { name: "stage", options: [option, option] }) == :repeated_option("n")
 }
 
-test "only an integer option that can't be negative may count ports" {
+test "only a bounded integer option that can't be negative may count ports" {
   ports: List<PortSpec> = [PortSpec { name: "in", type: "image", count_option: "n" }]
   good = with_option("n", :integer(0, 4))
   expect flaw_of(StageSpec { ..good, inputs: ports, outputs: ports }) is none
@@ -37,6 +37,7 @@ test "only an integer option that can't be negative may count ports" {
   bad = each(
     with_option("other", :integer(0, 4)),
     with_option("n", :integer(-1, 4)),
+    with_option("n", :integer(0, Int.max_value())),
     with_option("n", :number(0.0, 4.0)),
   )
 
