@@ -1,5 +1,5 @@
 // Compares the package with a slow model that follows SPEC.md's words and shares none of its code.
-import chains { Catalog, OptionSpec, Plan, PortId, PortSpec, Reason, StageSpec }
+import chains { Catalog, OptionSpec, Plan, PortId, PortSpec, Reason, Refusal, StageSpec }
 import random
 
 type Kind = blur | split | mix | edges | cut | camera
@@ -148,11 +148,27 @@ fn End.id(self) -> (Int, Int) { (@stage, @port) }
 
 fn written_at(id: PortId, origin: [Int]) -> (Int, Int) { (origin[id.stage], id.port) }
 
+// A refusal for a repeated label has to point at all of that label's uses on the side at fault.
+fn blames_every_use(refusal: Refusal, text: Str, stages: [Written]) -> Bool {
+  labels = match refusal.reason {
+    :label_produced_twice => stages.flat_map(each => each.outputs)
+    :label_consumed_twice => stages.flat_map(each => each.inputs)
+    else => return true
+  }
+
+  blamed = refusal.places.map(place => "{text[place.start..place.end]}")
+  blamed.size > 1
+    and Set.of(refusal.places.map(place => place.start)).size == blamed.size
+    and blamed == labels.map(label => "[{label.name}]").filter(label => label == blamed[0])
+}
+
 // Checks that the package and the model agree, and returns the reason if both refuse.
 fn compare(known: Catalog, stages: [Written]) -> Reason? {
   (text, offsets) = write(stages)
   wired = model(stages) catch reason {
-    expect chains.parse(known, text) fails refusal and refusal.reason == reason
+    expect chains.parse(known, text) fails refusal
+      and refusal.reason == reason
+      and blames_every_use(refusal, text, stages)
     return reason
   }
 
