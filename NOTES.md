@@ -14,3 +14,12 @@
 5. Every stage that I wrote is in the plan once, after all the stages that feed it.
 6. A label produced twice, or a loop among stages, is refused with the places involved.
 7. A stage gets the option values that I wrote, or else their defaults, and never a value that its catalog entry rules out.
+
+## Other rules
+- An empty chain string, an empty chain and a comma at the end are refused. One semicolon at the end is allowed.
+- A comma that has no ports to join isn't a mistake, as in `split[a][b],[b][a]mix`.
+- These are refused: an option that's given twice, a positional value after a named one, and more labels than a stage has ports.
+- Names, labels and choices are compared byte for byte, so `[a]` and `[A]` differ.
+- Only one mistake is reported. The syntax is checked first, then each stage in turn, then labels, types and loops.
+- A repeated label is refused at all of its places. A loop is refused at its stages' names, as the data flows, from the one that's written first. If there are several loops, one is reported.
+- `Catalog.allow` works in one direction, and two allowed steps don't add up to a third.
