@@ -97,23 +97,30 @@ proof fn keeps_the_rules(before: [Stage], after: [Stage], moves: Moves) {
       rules.has_peer(after, :output, from, to) == rules.has_peer(after, :input, to, from)
     }
   } by {
+    // Follow the output back to where it was,
     was_the_same_port(before, after, moves, :output, from)
+
+    // and the input too. The two were paired there.
     was_the_same_port(before, after, moves, :input, to)
   }
 
   prove every from: PortId {
     every to: PortId { rules.honors_label(after, from, to) }
   } by {
-    // The rule held for these two ports before they moved.
+    // The output has the label and the peer that it had,
     was_the_same_port(before, after, moves, :output, from)
+
+    // and so does the input.
     was_the_same_port(before, after, moves, :input, to)
   }
 
   prove every a: PortId {
     every b: PortId { not rules.clash(after, a, b) }
   } by {
-    // If these two clash now, they clashed before they moved.
+    // One output has the label that it had,
     was_the_same_port(before, after, moves, :output, a)
+
+    // and so does the other, so they would have clashed before.
     was_the_same_port(before, after, moves, :output, b)
   }
 }

@@ -64,10 +64,6 @@ fn index_labels(nodes: [Node], side: Side, is_wanted: fn(Str) -> Bool) -> Map<Te
 
   var found = Map<Text, PortId>()
   for at, each in nodes {
-    invariant every text, id in found {
-      is_wanted(text) and label_of(nodes, side, id) == text and id.stage < at
-    }
-
     for port, label in each.ports(side).labels {
       invariant every text, id in found {
         is_wanted(text) and label_of(nodes, side, id) == text and id.is_before(at, port)
