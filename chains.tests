@@ -23,6 +23,15 @@ test "open ports are listed as they're written, even when their stages move" {
   expect found.open_outputs.map(open => found.output(open).label) == ["x", "y"]
 }
 
+test "a port has the name and the type from its catalog entry" {
+  found = parse(sample.studio(), "[a]cut;movie=2:1[a]")
+  expect found.stages[0].outputs.map(port => "{port.name}:{port.type}")
+    == ["angle:image", "angle:image", "track:sound"]
+
+  expect found.stages[1].inputs.map(port => "{port.name}:{port.type}")
+    == ["picture:image", "stencil:mask"]
+}
+
 test "a stage's options are read by name and type" {
   var known = Catalog.new()
   known.add(StageSpec {

@@ -5,8 +5,8 @@ import ./options { OptionSpec }
 import ./refusal { Refusal }
 import ./syntax
 
-fn port(type: Str, count_option: Text? = none) -> PortSpec {
-  PortSpec { name: type, type, count_option }
+fn port(name: Str, type: Str, count_option: Text? = none) -> PortSpec {
+  PortSpec { name, type, count_option }
 }
 
 fn count(name: Str, default: Int) -> OptionSpec {
@@ -15,8 +15,8 @@ fn count(name: Str, default: Int) -> OptionSpec {
 
 // A mask may feed an image, and no other two types fit.
 pub fn studio() -> Catalog {
-  image = port("image")
-  sound = port("sound")
+  image = port("picture", "image")
+  sound = port("voice", "sound")
   stages = [
     StageSpec { name: "camera", outputs: [image] },
     StageSpec { name: "screen", inputs: [image] },
@@ -25,21 +25,21 @@ pub fn studio() -> Catalog {
       name: "split",
       options: [count("n", 2)],
       inputs: [image],
-      outputs: [port("image", "n")],
+      outputs: [port("copy", "image", "n")],
     },
     StageSpec {
       name: "mix",
       options: [count("n", 2)],
-      inputs: [port("image", "n")],
+      inputs: [port("layer", "image", "n")],
       outputs: [image],
     },
-    StageSpec { name: "edges", inputs: [image], outputs: [port("mask")] },
-    StageSpec { name: "cut", inputs: [image, port("mask")], outputs: [image] },
+    StageSpec { name: "edges", inputs: [image], outputs: [port("outline", "mask")] },
+    StageSpec { name: "cut", inputs: [image, port("stencil", "mask")], outputs: [image] },
     StageSpec { name: "echo", inputs: [sound], outputs: [sound] },
     StageSpec {
       name: "movie",
       options: [count("angles", 1), count("tracks", 1)],
-      outputs: [port("image", "angles"), port("sound", "tracks")],
+      outputs: [port("angle", "image", "angles"), port("track", "sound", "tracks")],
     },
   ]
 

@@ -196,12 +196,15 @@ spec fn is_made_from(made: Stage, from: Node) -> Bool {
   made.name == from.name.text
     and made.place == from.name.place
     and identical(made.settings, from.settings)
-    and are_made_from(made.inputs, from.inputs)
-    and are_made_from(made.outputs, from.outputs)
+    and are_made_from(made.inputs, from.inputs, from.name.place)
+    and are_made_from(made.outputs, from.outputs, from.name.place)
 }
 
-spec fn are_made_from(made: [Port], from: Ports) -> Bool {
+spec fn are_made_from(made: [Port], from: Ports, stage_place: Place) -> Bool {
   made.size == from.specs.size and every at, port in made {
-    port.type == from.specs[at].type and port.label == from.labels.get(at)?.text
+    port.name == from.specs[at].name
+      and port.type == from.specs[at].type
+      and port.label == from.labels.get(at)?.text
+      and port.place == (from.labels.get(at)?.place else stage_place)
   }
 }

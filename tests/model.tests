@@ -1,5 +1,5 @@
 // Compares the package with a slow model that follows SPEC.md's words and shares none of its code.
-import chains { Catalog, OptionSpec, Plan, PortId, PortSpec, Reason, Refusal, StageSpec }
+import chains { Catalog, OptionSpec, Plan, Port, PortId, PortSpec, Reason, Refusal, StageSpec }
 import random
 
 type Kind = blur | split | mix | edges | cut | camera
@@ -9,35 +9,39 @@ type Count = Int where 0 <= it <= 3
 // One stage as it's written. Every kind has the option n, though only split and mix count by it.
 data Written { kind: Kind, n: Count, inputs: List<Label>, outputs: List<Label>, has_comma: Bool }
 
-fn input_types(each: Written) -> List<Text> {
+// A port's name and its type.
+type Socket = (Text, Text)
+
+fn input_ports(each: Written) -> List<Socket> {
   match each.kind {
     :camera => []
-    :mix => List<Text>.filled(each.n, "image")
-    :cut => ["image", "mask"]
-    :blur | :split | :edges => ["image"]
+    :mix => List<Socket>.filled(each.n, ("layer", "image"))
+    :cut => [("source", "image"), ("stencil", "mask")]
+    :blur | :split | :edges => [("source", "image")]
   }
 }
 
-fn output_types(each: Written) -> List<Text> {
+fn output_ports(each: Written) -> List<Socket> {
   match each.kind {
-    :split => List<Text>.filled(each.n, "image")
-    :edges => ["mask"]
-    :blur | :mix | :cut | :camera => ["image"]
+    :split => List<Socket>.filled(each.n, ("layer", "image"))
+    :edges => [("stencil", "mask")]
+    :blur | :mix | :cut | :camera => [("picture", "image")]
   }
 }
 
 fn catalog() -> Catalog {
-  image = PortSpec { name: "image", type: "image" }
-  images = PortSpec { ..image, count_option: "n" }
-  mask = PortSpec { name: "mask", type: "mask" }
+  source = PortSpec { name: "source", type: "image" }
+  image = PortSpec { name: "picture", type: "image" }
+  images = PortSpec { name: "layer", type: "image", count_option: "n" }
+  mask = PortSpec { name: "stencil", type: "mask" }
   options: List<OptionSpec> = [OptionSpec { name: "n", accepts: :integer(0, 3) }]
 
   var known = Catalog.new()
-  known.add(StageSpec { name: "blur", options, inputs: [image], outputs: [image] })
-  known.add(StageSpec { name: "split", options, inputs: [image], outputs: [images] })
+  known.add(StageSpec { name: "blur", options, inputs: [source], outputs: [image] })
+  known.add(StageSpec { name: "split", options, inputs: [source], outputs: [images] })
   known.add(StageSpec { name: "mix", options, inputs: [images], outputs: [image] })
-  known.add(StageSpec { name: "edges", options, inputs: [image], outputs: [mask] })
-  known.add(StageSpec { name: "cut", options, inputs: [image, mask], outputs: [image] })
+  known.add(StageSpec { name: "edges", options, inputs: [source], outputs: [mask] })
+  known.add(StageSpec { name: "cut", options, inputs: [source, mask], outputs: [image] })
   known.add(StageSpec { name: "camera", options, outputs: [image] })
   known.allow("mask", "image")
   known
@@ -65,13 +69,13 @@ data End { stage: Int, port: Int, type: Text, label: Label? }
 
 fn ends(
   stages: [Written],
-  types: fn(Written) -> List<Text>,
+  ports: fn(Written) -> List<Socket>,
   labels: fn(Written) -> List<Label>,
 ) -> List<End> {
   var found = List<End>()
   for stage, each in stages {
-    for port, type in types(each) {
-      found.push(End { stage, port, type, label: labels(each).get(port) })
+    for port, socket in ports(each) {
+      found.push(End { stage, port, type: socket.1, label: labels(each).get(port) })
     }
   }
 
@@ -83,13 +87,13 @@ data Wired { links: List<(End, End)>, inputs: List<End>, outputs: List<End> }
 // Starts with every port open, and takes two out for each connection.
 fn model(stages: [Written]) -> Wired fails Reason {
   for each in stages {
-    if each.inputs.size > input_types(each).size or each.outputs.size > output_types(each).size {
+    if each.inputs.size > input_ports(each).size or each.outputs.size > output_ports(each).size {
       fail :too_many_labels
     }
   }
 
-  var inputs = ends(stages, input_types, each => each.inputs)
-  var outputs = ends(stages, output_types, each => each.outputs)
+  var inputs = ends(stages, input_ports, each => each.inputs)
+  var outputs = ends(stages, output_ports, each => each.outputs)
   var links = List<(End, End)>()
 
   for label in Label.all {
@@ -131,10 +135,24 @@ fn has_loop(wired: Wired, stage_count: Int) -> Bool {
   not waiting.is_empty()
 }
 
-fn expect_same_plan(plan: Plan, wired: Wired, offsets: [Int]) {
+fn expect_same_ports(ports: [Port], sockets: [Socket], labels: [Label]) {
+  expect ports.map(port => (port.name, port.type)) == sockets
+  for at, port in ports {
+    expect port.label == labels.get(at).map(label => "{label.name}")
+  }
+}
+
+fn expect_same_plan(plan: Plan, stages: [Written], wired: Wired, offsets: [Int]) {
   // Where each of the plan's stages is written.
   origin = plan.stages.map(stage => offsets.find(stage.place.start) else panic("an unknown stage"))
   expect origin.sorted() == List.filled_by(offsets.size, at => at)
+  for at, stage in plan.stages {
+    written = stages[origin[at]]
+    expect stage.name == written.kind.name and stage.integer("n") == written.n
+    expect_same_ports(stage.inputs, input_ports(written), written.inputs)
+    expect_same_ports(stage.outputs, output_ports(written), written.outputs)
+  }
+
   expect plan.connections.all(each => each.from.stage < each.to.stage)
   if wired.links.all(((from, to)) => from.stage < to.stage) { expect origin.is_sorted() }
 
@@ -184,7 +202,7 @@ fn compare(known: Catalog, stages: [Written]) -> Reason? {
   }
 
   expect not has_loop(wired, stages.size)
-  expect_same_plan(plan, wired, offsets)
+  expect_same_plan(plan, stages, wired, offsets)
   none
 }
 
@@ -212,8 +230,8 @@ test "plausible stages are wired as the model says" {
         has_comma: rng.below(4) > 0,
       }
 
-      each.inputs = some_labels(edit rng, input_types(each).size)
-      each.outputs = some_labels(edit rng, output_types(each).size)
+      each.inputs = some_labels(edit rng, input_ports(each).size)
+      each.outputs = some_labels(edit rng, output_ports(each).size)
       each
     })
 
