@@ -36,20 +36,40 @@ pub fn is_name(text: Str) -> Bool {
 
 // Returns the calls of all the chains, in the order that they're written.
 pub fn read_calls(text: Str) -> List<Call> {
+  claim if succeeds {
+    every call in result { is_call_in(text, call) }
+  }
+
+  claim if succeeds { are_in_text_order(result) }
+  claim if fails refusal { is_mistake_in(text, refusal) }
+
   var input = scan.new(text), calls = List<Call>(), follows_comma = false
   loop {
+    invariant is_reading(input, text)
+    invariant every call in calls {
+      is_call_in(text, call) and call.name.place.start < input.offset()
+    }
+
+    invariant are_in_text_order(calls)
+
     calls.push(read_call(edit input, follows_comma))
-    follows_comma = input.eat_token(",")
+    follows_comma = eat_token(edit input, ",")
     if follows_comma { continue }
 
-    has_semicolon = input.eat_token(";")
-    if input.skip_to_token() is none { return calls }
+    has_semicolon = eat_token(edit input, ";")
+    if token_start(edit input) == text.size { return calls }
     if not has_semicolon { fail expected(input, "',' or ';' before another stage") }
   }
 }
 
 fn read_call(edit input: Scanner, follows_comma: Bool) -> Call {
-  claim input.remaining() <= old input.remaining()
+  proved require is_reading(input, input.text)
+  claim is_reading(input, old input.text) and input.offset() >= old input.offset()
+  claim if fails refusal { is_mistake_in(input.text, refusal) }
+  claim if succeeds { is_call_in(input.text, result) }
+  claim if succeeds {
+    old input.offset() <= result.name.place.start < input.offset()
+  }
 
   input_labels = read_labels(edit input)
   name = read_name(edit input) else fail expected(input, "a stage's name")
@@ -57,14 +77,22 @@ fn read_call(edit input: Scanner, follows_comma: Bool) -> Call {
   var arguments = List<Argument>()
   if input.eat_token("=") {
     arguments.push(read_argument(edit input))
-    while input.eat_token(":") { arguments.push(read_argument(edit input)) }
+    while input.eat_token(":") {
+      invariant is_reading(input, old input.text)
+
+      arguments.push(read_argument(edit input))
+    }
   }
 
   Call { name, arguments, input_labels, output_labels: read_labels(edit input), follows_comma }
 }
 
 fn read_name(edit input: Scanner) -> Word? {
-  claim input.remaining() <= old input.remaining()
+  proved require is_reading(input, input.text)
+  claim is_reading(input, old input.text) and input.offset() >= old input.offset()
+  claim if result is some(name) {
+    is_name_in(input.text, name) and old input.offset() <= name.place.start < input.offset()
+  }
 
   start = token_start(edit input)
   text: Text = input.eat_while(name_bytes)
@@ -73,23 +101,36 @@ fn read_name(edit input: Scanner) -> Word? {
 }
 
 fn read_labels(edit input: Scanner) -> List<Word> {
-  claim input.remaining() <= old input.remaining()
+  proved require is_reading(input, input.text)
+  claim is_reading(input, old input.text) and input.offset() >= old input.offset()
+  claim if fails refusal { is_mistake_in(input.text, refusal) }
+  claim if succeeds {
+    every label in result { is_label_in(input.text, label) }
+  }
 
   var labels = List<Word>()
   loop {
+    invariant is_reading(input, old input.text)
+    invariant every label in labels { is_label_in(input.text, label) }
+
     start = token_start(edit input)
     if not input.eat("[") { return labels }
 
+    prove is_reading(input, old input.text)
     _ = input.skip_to_token()
+    prove is_reading(input, old input.text)
     text: Text = input.eat_until_one_of(label_ends)
+    prove is_reading(input, old input.text)
     if text.is_empty() { fail expected(input, "a label") }
-    if not input.eat_token("]") { fail expected(input, "']'") }
+    if not eat_token(edit input, "]") { fail expected(input, "']'") }
     labels.push(Word { text, place: Place { start, end: input.offset() } })
   }
 }
 
 fn read_argument(edit input: Scanner) -> Argument {
-  claim input.remaining() <= old input.remaining()
+  proved require is_reading(input, input.text)
+  claim is_reading(input, old input.text) and input.offset() >= old input.offset()
+  claim if fails refusal { is_mistake_in(input.text, refusal) }
 
   start = token_start(edit input)
 
@@ -107,11 +148,15 @@ fn read_argument(edit input: Scanner) -> Argument {
 // A value is any mix of plain characters, 'quoted runs' and characters escaped by a backslash.
 // Plain whitespace at either end isn't part of it.
 fn read_value(edit input: Scanner) -> Word {
-  claim input.remaining() <= old input.remaining()
+  proved require is_reading(input, input.text)
+  claim is_reading(input, old input.text) and input.offset() >= old input.offset()
+  claim if fails refusal { is_mistake_in(input.text, refusal) }
 
   start = token_start(edit input)
   var text = "", end = start
   loop {
+    invariant is_reading(input, old input.text)
+
     gap: Text = input.eat_while(spaces)
     at = input.offset()
     c = input.peek() else break
@@ -144,9 +189,22 @@ fn read_value(edit input: Scanner) -> Word {
 // Nothing is special between quotes, so only a quote has to be taken outside them and escaped.
 pub fn quote(value: Str) -> Text { "'{value.replace("'", `'\''`)}'" }
 
+// The scanner's own method only claims how far it moves, and not what it has read.
+fn eat_token(edit input: Scanner, token: Str) -> Bool {
+  proved require is_reading(input, input.text)
+  claim is_reading(input, old input.text) and input.offset() >= old input.offset()
+  claim if result {
+    input.offset() >= old input.offset() + token.size
+      and input.text[input.offset() - token.size..input.offset()] == token
+  }
+
+  input.eat_token(token)
+}
+
 // Skips whitespace, and returns the offset of what follows it.
 fn token_start(edit input: Scanner) -> Size {
-  claim input.remaining() <= old input.remaining()
+  proved require is_reading(input, input.text)
+  claim is_reading(input, old input.text) and input.offset() >= old input.offset()
 
   _ = input.skip_to_token()
   input.offset()
@@ -160,4 +218,40 @@ fn expected(input: Scanner, wanted: Str) -> Refusal {
 
 fn mistake(start: Size, end: Size, take message: Text) -> Refusal {
   Refusal { reason: :syntax, message, places: [Place { start, end }] }
+}
+
+// The claims above are written in terms of these definitions.
+
+// What the scanner has left is the end of this text.
+spec fn is_reading(input: Scanner, text: Str) -> Bool {
+  input.text == text and input.rest == text[input.offset()..]
+}
+
+pub spec fn is_call_in(text: Str, call: Call) -> Bool {
+  is_name_in(text, call.name)
+    and (every label in call.input_labels { is_label_in(text, label) })
+    and every label in call.output_labels { is_label_in(text, label) }
+}
+
+pub spec fn are_in_text_order(calls: [Call]) -> Bool {
+  every later, call in calls {
+    every earlier in 0..later { calls[earlier].name.place.start < call.name.place.start }
+  }
+}
+
+spec fn is_name_in(text: Str, name: Word) -> Bool {
+  name.place.end <= text.size and text[name.place.start..name.place.end] == name.text
+}
+
+// Its place runs from one bracket to the other, and it holds nothing that README.md rules out.
+spec fn is_label_in(text: Str, label: Word) -> Bool {
+  label.place.start < label.place.end <= text.size
+    and text[label.place.start] == '['
+    and text[label.place.end - 1] == ']'
+    and label.text.size > 0
+    and every c in label.text.bytes { not (c.is_space() or c is '[' | ']' | ',' | ';') }
+}
+
+pub spec fn is_mistake_in(text: Str, refusal: Refusal) -> Bool {
+  refusal.reason == :syntax and refusal.places is [place] and place.end <= text.size
 }

@@ -47,12 +47,37 @@ expect complaint("a b") == "expected ',' or ';' before another stage (at offset 
 expect complaint("a[x]b") == "expected ',' or ';' before another stage (at offset 4)"
 expect complaint("[]a") == "expected a label (at offset 1)"
 expect complaint("a[x;[x]b") == "expected ']' (at offset 3)"
+expect complaint("a[x,[x]b") == "expected ']' (at offset 3)"
+expect complaint("a[x[y]") == "expected ']' (at offset 3)"
 expect complaint("a[x y]") == "expected ']' (at offset 4)"
 expect complaint("a=") == "expected a value (at offset 2)"
 expect complaint("a=1: :2") == "expected a value (at offset 5)"
 expect complaint("a=b=[x]") == "expected a value (at offset 4)"
 expect complaint("a=x'y,b") == "this quote is never closed (at offset 3)"
 expect complaint(`a=x\`) == "expected a character after the backslash (at offset 4)"
+
+// These two try each ASCII character, against the lists in README.md.
+test "a label can have anything but spaces, brackets, commas and semicolons" {
+  for byte in 0..128 {
+    label = "a{Char(u8(byte))}b"
+    if " \t\n\r\u{c}[],;".bytes.has(u8(byte)) {
+      expect read_calls("[{label}]f") fails _
+      expect read_calls("f[{label}]") fails _
+    } else {
+      call = read_calls("[{label}]f[{label}]")[0]
+      expect texts(call.input_labels + call.output_labels) == [label, label]
+    }
+  }
+}
+
+test "a name has letters, digits and three marks" {
+  allowed = "abcdefghijklmnopqrstuvwxyzABCDEFGHIJKLMNOPQRSTUVWXYZ0123456789_-."
+  for byte in 0..128 {
+    name = "a{Char(u8(byte))}b"
+    is_read = (read_calls(name)[0].name.text == name) catch _ { false }
+    expect is_read == allowed.bytes.has(u8(byte)) and is_name(name) == is_read
+  }
+}
 
 expect is_name("color_mix-2.0")
 expect not is_name("") and not is_name("a b") and not is_name("a=b") and not is_name("é")
