@@ -5,6 +5,7 @@
 - **Which remaining ports are joined?** We pair them by position, and refuse a pair whose types don't fit. We don't search for a port of a better type, since a change to the catalog could then rewire a chain silently.
 - **May two inputs have the same label?** Only if no stage produces it. Both are then listed as open, and the caller feeds both. If a stage produces it, its output would be connected twice, so that's refused.
 - **When are two types compatible?** When they have the same name, or the catalog allows the output's type to feed the input's.
+- **How many ports may a chain string ask for?** The spec sets no limit, but without one `split=2147483647` uses up the caller's memory. We refuse more than `max_ports` in all, which is 1,000,000 unless the caller says otherwise.
 
 ## Rules that must always hold
 1. Each port is connected once or listed as open, and never both.
@@ -14,6 +15,7 @@
 5. Every stage that I wrote is in the plan once, after all the stages that feed it.
 6. A label produced twice, or a loop among stages, is refused with the places involved.
 7. A stage gets the option values that I wrote, or else their defaults, and never a value that its catalog entry rules out.
+8. A chain string never makes more than `max_ports` ports, whatever counts the catalog allows.
 
 ## Other rules
 - An empty chain string, an empty chain and a comma at the end are refused. One semicolon at the end is allowed.
@@ -21,5 +23,6 @@
 - These are refused: an option that's given twice, a positional value after a named one, and more labels than a stage has ports.
 - Names, labels and choices are compared byte for byte, so `[a]` and `[A]` differ.
 - Only one mistake is reported. The syntax is checked first, then each stage in turn, then labels, types and loops.
+- A chain with too many ports is refused at the name of the first stage that goes over the limit.
 - A repeated label is refused at all of its places. A loop is refused at its stages' names, as the data flows, from the one that's written first. If there are several loops, one is reported.
 - `Catalog.allow` works in one direction, and two allowed steps don't add up to a third.

@@ -47,7 +47,8 @@ demo/main.stet goes on to run the plan. Build it with `stet build demo/main.stet
 |-|-|
 | Register a stage | `catalog.add(StageSpec { … })`, which fails with a `BadStage` if the entry is inconsistent |
 | Say what an option accepts | `:integer(low, high)`, `:number(low, high)`, `:flag`, `:choice(words)` or `:text`. An option with no `default` is required |
-| Let an option count ports | `count_option` on a `PortSpec`. Give that option an upper bound that you can afford, since every port takes memory |
+| Let an option count ports | `count_option` on a `PortSpec`. That option needs an upper bound |
+| Limit a plan's size | `chains.parse(catalog, text, max_ports: 1000)`, which counts the ports of all the stages together. The default is 1,000,000, which can take about 300 MB, so lower it if the text comes from strangers |
 | Let one type feed another | `catalog.allow("mask", "image")`. Otherwise only equal types fit |
 | Read the plan | `stages`, `connections`, `open_inputs` and `open_outputs`. `plan.input(id)` and `plan.output(id)` return a port, with its `type`, `label` and `peer` |
 | Read an option | `stage.integer(name)`, `number`, `flag`, `text` or `value` |

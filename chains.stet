@@ -39,8 +39,13 @@ pub type Refusal = refusal.Refusal
 pub type Reason = refusal.Reason
 pub type Place = refusal.Place
 
+// With short names and types, this many ports take about 300 MB while they're parsed.
+pub const default_max_ports = 1_000_000
+
 // Parses a chain string against the stages that are known, or fails at the first mistake it finds.
-pub fn parse(known: Catalog, text: Str) -> Plan fails Refusal {
+// A short text can ask for a great many ports, so max_ports limits those of all its stages
+// together.
+pub fn parse(known: Catalog, text: Str, max_ports: Size = default_max_ports) -> Plan fails Refusal {
   // Plan's own claims say how its ports are connected. These are the ones that need the catalog.
   claim if succeeds {
     every link in result.connections {
@@ -63,7 +68,7 @@ pub fn parse(known: Catalog, text: Str) -> Plan fails Refusal {
 
   claim terminates
 
-  nodes = syntax.read_calls(text).map(call => node.resolve(known, call))
+  nodes = node.resolve_all(known, syntax.read_calls(text), max_ports)
   stages = wiring.wire(nodes)
   wiring.check_types(known, stages)
   plan.assemble(order.runnable(stages))

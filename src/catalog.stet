@@ -2,8 +2,7 @@
 import ./options { OptionSpec, Setting }
 import ./syntax
 
-// One port, or as many as the integer option named by count_option says. That option's upper
-// bound is what keeps a short text from asking for more ports than fit in memory.
+// One port, or as many as the integer option named by count_option says.
 pub data PortSpec { name: Text, type: Text, count_option: Text? = none }
 
 // Positional arguments go to the options in this order, and labels to the ports.
@@ -112,7 +111,7 @@ fn first_flaw(stage: StageSpec) -> Flaw? {
   none
 }
 
-// With a bound such as `Int.max_value()`, a chain string could ask for a list that can't exist.
+// Each value has to be a possible size. It's parse's max_ports that keeps the ports within memory.
 fn can_count(option: OptionSpec) -> Bool {
   option.accepts is :integer(low, high) and low >= 0 and Size.of(high) is not none
 }

@@ -26,16 +26,38 @@ pub fn Node.ports(self, side: Side) -> read Ports {
   if side is :input { @inputs } else { @outputs }
 }
 
-pub fn resolve(catalog: Catalog, call: Call) -> Node {
+// Returns a node for each call, unless they'd have more than max_ports ports between them.
+pub fn resolve_all(catalog: Catalog, calls: [Call], max_ports: Size) -> List<Node> {
   claim if succeeds {
-    result.name == call.name and result.follows_comma == call.follows_comma
+    result.size == calls.size and every at, call in calls { is_resolved(catalog, call, result[at]) }
   }
 
-  claim if succeeds {
-    result.inputs.labels == call.input_labels and result.outputs.labels == call.output_labels
+  claim if succeeds { total_ports(result) <= max_ports }
+
+  var nodes = List<Node>(), room = max_ports
+  nodes.reserve(calls.size)
+  for at, call in calls {
+    invariant nodes.size == at and room == max_ports - total_ports(nodes)
+    invariant every done in 0..at { is_resolved(catalog, calls[done], nodes[done]) }
+
+    node = resolve(catalog, call, room) else {
+      message =
+        "the stages have more than {max_ports.with_noun("port", "ports")} in all (max_ports)"
+      fail Refusal { reason: :too_many_ports, message, places: [call.name.place] }
+    }
+
+    room -= node.inputs.specs.size + node.outputs.specs.size
+    nodes.push(node)
   }
 
-  claim if succeeds { catalog.accepts(result.name.text, result.settings) }
+  nodes
+}
+
+// Returns none if there isn't room for this many more ports.
+fn resolve(catalog: Catalog, call: Call, room: Size) -> Node? {
+  claim if succeeds and result is some(node) {
+    is_resolved(catalog, call, node) and total_ports([node]) <= room
+  }
 
   stage = catalog.get(call.name.text) else {
     message = "there's no stage named {call.name.text}"
@@ -43,14 +65,27 @@ pub fn resolve(catalog: Catalog, call: Call) -> Node {
   }
 
   settings = options.bind(call.name, stage.options, call.arguments)
-  inputs = attach(call.name, :input, expand(stage.inputs, settings), call.input_labels)
-  outputs = attach(call.name, :output, expand(stage.outputs, settings), call.output_labels)
+  input_specs = try expand(stage.inputs, settings, room)
+  output_specs = try expand(stage.outputs, settings, room - input_specs.size)
+  inputs = attach(call.name, :input, input_specs, call.input_labels)
+  outputs = attach(call.name, :output, output_specs, call.output_labels)
   Node { name: call.name, settings, inputs, outputs, follows_comma: call.follows_comma }
 }
 
-// Repeats each spec once for every port that it stands for.
-fn expand(specs: [PortSpec], settings: [Setting]) -> List<PortSpec> {
-  specs.flat_map(spec => List.filled(port_count(spec, settings), spec))
+// Repeats each spec once for every port that it stands for, or returns none if there isn't room.
+fn expand(specs: [PortSpec], settings: [Setting], room: Size) -> List<PortSpec>? {
+  claim if result is some(ports) { ports.size <= room }
+
+  var ports = List<PortSpec>()
+  for spec in specs {
+    count = port_count(spec, settings)
+
+    // This has to come before the ports are made, since they may not fit in memory.
+    if count > room - ports.size { return none }
+    ports.append(List.filled(count, spec))
+  }
+
+  ports
 }
 
 fn port_count(spec: PortSpec, settings: [Setting]) -> Size {
@@ -70,4 +105,18 @@ fn attach(stage: Word, side: Side, take specs: List<PortSpec>, labels: [Word]) -
   }
 
   Ports { specs, labels: copy labels }
+}
+
+// The claims above are written in terms of these definitions.
+
+pub spec fn is_resolved(catalog: Catalog, call: Call, node: Node) -> Bool {
+  node.name == call.name
+    and node.follows_comma == call.follows_comma
+    and node.inputs.labels == call.input_labels
+    and node.outputs.labels == call.output_labels
+    and catalog.accepts(node.name.text, node.settings)
+}
+
+pub spec fn total_ports(nodes: [Node]) -> Int {
+  nodes.sum(node => node.inputs.specs.size + node.outputs.specs.size)
 }

@@ -13,6 +13,7 @@ pub type Reason =
   | option_given_twice
   | missing_option
   | bad_value
+  | too_many_ports
   | too_many_labels
   | label_produced_twice
   | label_consumed_twice

@@ -52,9 +52,8 @@ pub fn studio() -> Catalog {
   found
 }
 
-pub fn nodes(text: Str) -> List<Node> {
-  known = studio()
-  syntax.read_calls(text).map(call => node.resolve(known, call))
+pub fn nodes(text: Str, max_ports: Size = 1000) -> List<Node> {
+  node.resolve_all(studio(), syntax.read_calls(text), max_ports)
 }
 
 // Runs something that should be refused. Returns the reason, and each blamed part with its offset.
