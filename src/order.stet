@@ -1,7 +1,6 @@
 // Puts stages in an order in which they can run.
 part order_proofs
 
-import graph { Graph }
 import ./catalog { Catalog }
 import ./node { Side }
 import ./refusal { Refusal }
@@ -22,7 +21,11 @@ pub fn runnable(stages: [Stage]) -> List<Stage> {
     any moves: Moves { is_rearranged(stages, result, moves) }
   }
 
-  moves = moves_for(feeders_first(stages))
+  // An order that's already runnable is kept.
+  claim if rules.is_runnable(stages) { succeeds and is_in_same_order(stages, result) }
+  claim if fails refusal { blames_a_loop(stages, refusal) }
+
+  moves = feeders_first(stages)
   rearranged = rearrange(stages, moves)
   proof feeders_end_up_first(stages, rearranged, moves)
   proof keeps_the_rules(stages, rearranged, moves)
@@ -34,21 +37,6 @@ pub type Moves { destination: List<Size>, origin: List<Size> }
   claim @destination.size == @origin.size
   claim every from, to in @destination { to < @origin.size and @origin[to] == from }
   claim every to, from in @origin { from < @destination.size and @destination[from] == to }
-
-fn moves_for(order: [u32]) -> Moves {
-  proved require lists_each_once(order)
-  claim result.origin.size == order.size and every to, from in order { result.origin[to] == from }
-
-  var destination = List<Size>.filled(order.size, 0)
-  for to, from in order {
-    invariant destination.size == order.size
-      and every done in 0..to { destination[order[done]] == done }
-
-    destination[from] = to
-  }
-
-  Moves { destination, origin: order.map(from => Size(from)) }
-}
 
 fn rearrange(stages: [Stage], moves: Moves) -> List<Stage> {
   proved require moves.origin.size == stages.size
@@ -69,56 +57,88 @@ fn renumber(ports: [Port], moves: Moves) -> List<Port> {
   })
 }
 
-// Returns the index of each stage, after those of the stages that feed it.
-fn feeders_first(stages: [Stage]) -> List<u32> {
-  claim if succeeds { result.size == stages.size and lists_each_once(result) }
+// How far the search has got with a stage. A number is its index in the path or in the order.
+type Mark = unseen | waiting(Size) | placed(Size)
+
+// Takes the stages as they're written, and places each after first placing those that feed it.
+// The graph library has such a search, but doesn't promise its order, or prove that a cycle is
+// real.
+fn feeders_first(stages: [Stage]) -> Moves {
+  proved require feeders_exist(stages)
   claim if succeeds {
-    every at, written in result {
-      every id: PortId {
-        if id.stage == written and feeder(stages, id) is some(from) {
-          any earlier in 0..at { result[earlier] == from }
-        }
+    result.origin.size == stages.size and puts_feeders_first(stages, result)
+  }
+
+  claim if rules.is_runnable(stages) {
+    succeeds and every to, from in result.origin { from == to }
+  }
+
+  claim if fails refusal { blames_a_loop(stages, refusal) }
+
+  var marks = List<Mark>.filled(stages.size, :unseen), order = List<Size>()
+
+  // Each of these inputs is waiting for the stage of the next.
+  var path = List<PortId>()
+  for start in 0..stages.size {
+    invariant path.is_empty() and is_search(stages, marks, path, order)
+    invariant every done in 0..start { marks[done] is :placed(_) }
+    invariant if rules.is_runnable(stages) {
+      order.size == start and every to, from in order { from == to }
+    }
+
+    if marks[start] is not :unseen { continue }
+
+    marks[start] = :waiting(0)
+    path.push(PortId { stage: start, port: 0 })
+    while path.last() is some(id) {
+      invariant is_search(stages, marks, path, order)
+      invariant every done in 0..start { marks[done] is :placed(_) }
+      invariant marks[start] is not :unseen
+      invariant if rules.is_runnable(stages) {
+        path.size <= 1
+          and order.size + path.size == start + 1
+          and (every each in path { each.stage == start })
+          and every to, from in order { from == to }
+      }
+
+      decreases (marks.count(mark => mark is :unseen), path.size, inputs_left(stages, path))
+
+      input = stages[id.stage].inputs.get(id.port) else {
+        marks[id.stage] = :placed(order.size)
+        order.push(id.stage)
+        _ = path.pop()
+        continue
+      }
+
+      if input.peer is some(from) and marks[from.stage] is not :placed(_) {
+        if marks[from.stage] is :waiting(depth) { fail loop_refusal(stages, path[depth..]) }
+
+        marks[from.stage] = :waiting(path.size)
+        path.push(PortId { stage: from.stage, port: 0 })
+      } else {
+        path[path.size - 1].port += 1
       }
     }
   }
 
-  feeders = Graph.from_edges(stages.size, needs(stages)) else {
-    panic("memory runs out long before a plan has 2^30 stages or connections")
-  }
-
-  order = feeders.reverse_toposort() catch cycle { fail loop_refusal(stages, cycle.nodes) }
-  proof leaves_no_room_for_repeats(order)
-  order
+  destination = marks.map(mark => if mark is :placed(at) { at } else { panic("all are placed") })
+  Moves { destination, origin: order }
 }
 
-// Pairs each stage with each stage that feeds it.
-fn needs(stages: [Stage]) -> List<(Int, Int)> {
-  claim every id: PortId {
-    if feeder(stages, id) is some(from) { result.has((id.stage, from)) }
-  }
+// Each input in the cycle is fed by the stage of the next. The refusal follows the data instead,
+// from the stage that's written first.
+fn loop_refusal(stages: [Stage], cycle: [PortId]) -> Refusal {
+  proved require cycle.size > 0 and cycle.all_distinct(id => id.stage)
+  proved require every at, id in cycle { feeder(stages, id) == cycle[next(at, cycle.size)].stage }
+  claim blames_a_loop(stages, result)
 
-  var found = List<(Int, Int)>()
-  for at, each in stages {
-    for port, input in each.inputs {
-      invariant every id: PortId {
-        if id.is_before(at, port) and feeder(stages, id) is some(from) {
-          found.has((id.stage, from))
-        }
-      }
+  first = cycle.find_min_by(id => id.stage) else panic("a cycle has at least one stage")
+  members = List.filled_by(cycle.size, step => {
+    cycle[if step <= first { first - step } else { cycle.size + first - step }].stage
+  })
 
-      if input.peer is some(from) { found.push((at, from.stage)) }
-    }
-  }
+  prove is_loop(stages, members)
 
-  found
-}
-
-// In the cycle, each stage is fed by the next. The refusal follows the data instead, from the stage
-// that's written first.
-fn loop_refusal(stages: [Stage], cycle: [u32]) -> Refusal {
-  flow = cycle.reversed()
-  first = flow.find_min_by(at => at) else panic("a cycle has at least one stage")
-  members = flow[first..] + flow[..first]
   names = members.map(at => stages[at].name)
   message = "the stages form a loop: {names.join(" -> ")} -> {names[0]}"
   Refusal { reason: :stage_loop, message, places: members.map(at => stages[at].place) }

@@ -10,6 +10,8 @@ fn blame(text: Str) -> Text {
 }
 
 expect names("camera,split[a],blur;echo;[a]screen") == "camera split blur echo screen"
+expect names("camera[a];echo;camera[b];[b][a]mix") == "camera echo camera mix"
+expect names("[b][a]mix;echo;edges[a];blur[b]") == "blur edges mix echo"
 expect names("[b]screen;[a]blur[b];camera[a]") == "camera blur screen"
 expect names("[a][b]mix;[c]blur[b];split[a][c]") == "split blur mix"
 

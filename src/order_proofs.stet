@@ -1,14 +1,34 @@
 // The definitions that order.stet's claims use, and the lemmas that prove them.
 part of order
 
-spec fn lists_each_once(order: [u32]) -> Bool {
-  (every from in order { from < order.size })
-    and (every from in 0..order.size {
-      any to in 0..order.size { order[to] == from }
-    })
-    and every a in 0..order.size {
-      every b in 0..a { order[a] != order[b] }
-    }
+// The refusal is at the names of the stages of a loop.
+pub spec fn blames_a_loop(stages: [Stage], refusal: Refusal) -> Bool {
+  refusal.reason == :stage_loop and any members: List<Size> {
+    is_loop(stages, members)
+      and refusal.places.size == members.size
+      and every at, member in members { refusal.places[at] == stages[member].place }
+  }
+}
+
+// Each of these stages feeds the next, and the last feeds the first, which is written first.
+pub spec fn is_loop(stages: [Stage], members: [Size]) -> Bool {
+  members.size > 0
+    and members.all_distinct(member => member)
+    and (every member in members { members[0] <= member < stages.size })
+    and every at, member in members { feeds(stages, member, members[next(at, members.size)]) }
+}
+
+pub spec fn feeds(stages: [Stage], from: Size, to: Size) -> Bool {
+  to < stages.size and any input in stages[to].inputs { input.peer?.stage == from }
+}
+
+// The index after this one, in a circle of this size.
+pub spec fn next(at: Int, size: Int) -> Int {
+  if at + 1 == size { 0 } else { at + 1 }
+}
+
+pub spec fn is_in_same_order(before: [Stage], after: [Stage]) -> Bool {
+  after.size == before.size and every at, each in after { each.place == before[at].place }
 }
 
 // No stage is lost, repeated or changed, and every port is still connected to the same one.
@@ -50,29 +70,61 @@ spec fn feeder(stages: [Stage], id: PortId) -> Size? {
   }
 }
 
-// A list of n items that has all of 0..n can't have any of them twice.
-proof fn leaves_no_room_for_repeats(order: [u32]) {
-  require every from in 0..order.size {
-    any to in 0..order.size { order[to] == from }
+spec fn feeders_exist(stages: [Stage]) -> Bool {
+  every id: PortId {
+    if feeder(stages, id) is some(from) { from < stages.size }
   }
-
-  claim every a in 0..order.size {
-    every b in 0..a { order[a] != order[b] }
-  }
-
-  pigeonhole_in_range(range_list(0, order.size), from => first_at(order, from), 0, order.size)
 }
 
-spec fn first_at(order: [u32], from: Int) -> Int { order.find_where(each => each == from) else -1 }
-
-proof fn feeders_end_up_first(before: [Stage], after: [Stage], moves: Moves) {
-  require is_rearranged(before, after, moves)
-  require every id: PortId {
-    if feeder(before, id) is some(from) {
-      from < before.size and moves.destination[from] < moves.destination[id.stage]
+spec fn puts_feeders_first(stages: [Stage], moves: Moves) -> Bool {
+  moves.origin.size == stages.size and every id: PortId {
+    if feeder(stages, id) is some(from) {
+      from < stages.size and moves.destination[from] < moves.destination[id.stage]
     }
   }
+}
 
+// What's true at each step of feeders_first.
+spec fn is_search(stages: [Stage], marks: [Mark], path: [PortId], order: [Size]) -> Bool {
+  marks.size == stages.size
+    and marks.count(mark => mark is :unseen) + path.size + order.size == stages.size
+    // The marks agree with the path and the order.
+    and (every stage, mark in marks {
+      match mark {
+        :unseen => true
+        :waiting(at) => at < path.size and path[at].stage == stage
+        :placed(at) => at < order.size and order[at] == stage
+      }
+    })
+    and (every at, id in path {
+      id.stage < marks.size
+        and marks[id.stage] is :waiting(depth)
+        and depth == at
+        and id.port <= stages[id.stage].inputs.size
+    })
+    and (every at, stage in order {
+      stage < marks.size and marks[stage] is :placed(to) and to == at
+    })
+    and (every at in 1..path.size { feeder(stages, path[at - 1]) == path[at].stage })
+    // An input is only passed once its feeder has been placed.
+    and every id: PortId {
+      if feeder(stages, id) is some(from) {
+        from < marks.size and match marks[id.stage] {
+          :unseen => true
+          :waiting(at) => id.port >= path[at].port or marks[from] is :placed(_)
+          :placed(at) => marks[from] is :placed(earlier) and earlier < at
+        }
+      }
+    }
+}
+
+spec fn inputs_left(stages: [Stage], path: [PortId]) -> Int {
+  id = path.last() else return 0
+  if id.stage < stages.size { max(stages[id.stage].inputs.size - id.port, 0) } else { 0 }
+}
+
+proof fn feeders_end_up_first(before: [Stage], after: [Stage], moves: Moves) {
+  require is_rearranged(before, after, moves), puts_feeders_first(before, moves)
   claim rules.is_runnable(after)
 
   prove every to, each in after {
