@@ -28,10 +28,7 @@ pub fn Node.ports(self, side: Side) -> read Ports {
 
 // Returns a node for each call, unless they'd have more than max_ports ports between them.
 pub fn resolve_all(catalog: Catalog, calls: [Call], max_ports: Size) -> List<Node> {
-  claim if succeeds {
-    result.size == calls.size and every at, call in calls { is_resolved(catalog, call, result[at]) }
-  }
-
+  claim if succeeds { are_resolved(catalog, calls, result) }
   claim if succeeds { total_ports(result) <= max_ports }
 
   var nodes = List<Node>(), room = max_ports
@@ -74,21 +71,26 @@ fn resolve(catalog: Catalog, call: Call, room: Size) -> Node? {
 
 // Repeats each spec once for every port that it stands for, or returns none if there isn't room.
 fn expand(specs: [PortSpec], settings: [Setting], room: Size) -> List<PortSpec>? {
-  claim if result is some(ports) { ports.size <= room }
+  claim if result is some(ports) { ports == ports_for(specs, settings) }
+  claim (result is none) == (ports_for(specs, settings).size > room)
 
   var ports = List<PortSpec>()
-  for spec in specs {
+  for at, spec in specs {
+    invariant ports == ports_for(specs[..at], settings) and ports.size <= room
+
     count = port_count(spec, settings)
 
     // This has to come before the ports are made, since they may not fit in memory.
     if count > room - ports.size { return none }
-    ports.append(List.filled(count, spec))
+    ports.grow_by(count, spec)
   }
 
   ports
 }
 
 fn port_count(spec: PortSpec, settings: [Setting]) -> Size {
+  claim result == count_for(spec, settings)
+
   name = spec.count_option else return 1
   if settings.first_where(setting => setting.name == name)?.value is some(:integer(count)) {
     return count
@@ -109,12 +111,32 @@ fn attach(stage: Word, side: Side, take specs: List<PortSpec>, labels: [Word]) -
 
 // The claims above are written in terms of these definitions.
 
+pub spec fn are_resolved(catalog: Catalog, calls: [Call], nodes: [Node]) -> Bool {
+  nodes.size == calls.size and every at, call in calls { is_resolved(catalog, call, nodes[at]) }
+}
+
+// This settles each of the node's fields, so a call has at most one such node.
 pub spec fn is_resolved(catalog: Catalog, call: Call, node: Node) -> Bool {
-  node.name == call.name
+  catalog.get(call.name.text) is some(stage)
+    and node.name == call.name
     and node.follows_comma == call.follows_comma
+    and options.are_bound(stage.options, call.arguments, node.settings)
+    and options.conforms(node.settings, stage.options)
+    and node.inputs.specs == ports_for(stage.inputs, node.settings)
+    and node.outputs.specs == ports_for(stage.outputs, node.settings)
     and node.inputs.labels == call.input_labels
     and node.outputs.labels == call.output_labels
-    and catalog.accepts(node.name.text, node.settings)
+}
+
+// The catalog's ports in their order, each as many times as its count says.
+spec fn ports_for(specs: [PortSpec], settings: [Setting]) -> List<PortSpec> {
+  specs.flat_map(spec => range_list(0, count_for(spec, settings)).map(_ => spec))
+}
+
+spec fn count_for(spec: PortSpec, settings: [Setting]) -> Int {
+  if spec.count_option is none { return 1 }
+  at = settings.find_where(setting => spec.count_option == setting.name) else return 0
+  if settings[at].value is :integer(n) { n } else { 0 }
 }
 
 pub spec fn total_ports(nodes: [Node]) -> Int {

@@ -23,6 +23,8 @@ pub Value is Shown {
 }
 
 pub fn Accepts.allows(self, value: Value) -> Bool {
+  claim result == is_accepted(self, value)
+
   match self {
     :integer(low, high) => value is :integer(n) and low <= n <= high
     :number(low, high) => value is :number(x) and low <= x <= high
@@ -34,6 +36,8 @@ pub fn Accepts.allows(self, value: Value) -> Bool {
 
 // Returns the value that a text spells, which may still be out of range.
 fn Accepts.decode(self, text: Str) -> Value? {
+  claim identical(result, spelled(self, text))
+
   match self {
     :integer(_, _) => :integer(try text.to_int())
     :number(_, _) => :number(try text.to_float())
@@ -61,25 +65,8 @@ pub data Setting { name: Text, value: Value, place: Place? }
 
 // Returns a setting for each of the options, in their order.
 pub fn bind(stage: Word, options: [OptionSpec], arguments: [Argument]) -> List<Setting> {
-  claim if succeeds { result.size == options.size }
+  claim if succeeds { are_bound(options, arguments, result) }
   claim if succeeds and has_valid_defaults(options) { conforms(result, options) }
-
-  // No argument is dropped or overridden.
-  claim if succeeds {
-    every position, argument in arguments {
-      target(options, argument, position) is some(index)
-        and index < options.size
-        and identical(options[index].accepts.decode(argument.value.text), some(result[index].value))
-    }
-  }
-
-  // An option that no argument is for has its default.
-  claim if succeeds {
-    every index, option in options {
-      identical(option.default, some(result[index].value))
-        or any position, argument in arguments { target(options, argument, position) == index }
-    }
-  }
 
   var given = List<Argument?>.filled(options.size, none)
   for position, argument in arguments {
@@ -138,6 +125,7 @@ fn option_index(stage: Word, options: [OptionSpec], arguments: [Argument], posit
 
 fn setting(stage: Word, option: OptionSpec, given: Argument?) -> Setting {
   claim if succeeds { is_set_from(result, option, given) }
+  claim if succeeds and given is not none { is_accepted(option.accepts, result.value) }
 
   argument = given else {
     value = option.default else {
@@ -156,29 +144,69 @@ fn setting(stage: Word, option: OptionSpec, given: Argument?) -> Setting {
   fail Refusal { reason: :bad_value, message, places: [argument.value.place] }
 }
 
+// The claims above are written in terms of these definitions.
+
+// There's a setting for each option, which is what was written for it, or else its default.
+pub spec fn are_bound(options: [OptionSpec], arguments: [Argument], settings: [Setting]) -> Bool {
+  settings.size == options.size
+    // No argument is dropped or overridden.
+    and (every position, argument in arguments {
+      target(options, argument, position) is some(index)
+        and index < options.size
+        and is_set_from(settings[index], options[index], argument)
+    })
+    and every index, option in options {
+      is_given(options, arguments, index) or is_set_from(settings[index], option, none)
+    }
+}
+
 // The index of the option that an argument is for.
 spec fn target(options: [OptionSpec], argument: Argument, position: Int) -> Int? {
   name = argument.name else return position
   options.find_where(option => option.name == name.text)
 }
 
+spec fn is_given(options: [OptionSpec], arguments: [Argument], index: Int) -> Bool {
+  any position, argument in arguments { target(options, argument, position) == index }
+}
+
+spec fn is_set_from(found: Setting, option: OptionSpec, given: Argument?) -> Bool {
+  found.name == option.name
+    and found.place == given?.place
+    and if given is some(argument) {
+      identical(spelled(option.accepts, argument.value.text), some(found.value))
+    } else {
+      identical(option.default, some(found.value))
+    }
+}
+
+spec fn spelled(accepts: Accepts, text: Str) -> Value? {
+  if accepts is :text | :choice(_) { return :text(text) }
+  if accepts is :integer(_, _) and text.to_int() is some(n) { return :integer(n) }
+  if accepts is :number(_, _) and text.to_float() is some(x) { return :number(x) }
+  if accepts is :flag and (text == "true" or text == "1") { return :flag(true) }
+  if accepts is :flag and (text == "false" or text == "0") { return :flag(false) }
+  none
+}
+
+pub spec fn is_accepted(accepts: Accepts, value: Value) -> Bool {
+  match value {
+    :integer(n) => accepts is :integer(low, high) and low <= n and n <= high
+    :number(x) => accepts is :number(low, high) and low <= x and x <= high
+    :flag(_) => accepts is :flag
+    :text(word) => accepts is :text or (accepts is :choice(words) and words.has(word))
+  }
+}
+
 pub spec fn has_valid_defaults(options: [OptionSpec]) -> Bool {
   every option in options {
-    if option.default is some(value) { option.accepts.allows(value) }
+    if option.default is some(value) { is_accepted(option.accepts, value) }
   }
 }
 
 // There's a setting for each option, with a value that the option accepts.
 pub spec fn conforms(settings: [Setting], options: [OptionSpec]) -> Bool {
   settings.size == options.size and every index, option in options {
-    settings[index].name == option.name and option.accepts.allows(settings[index].value)
-  }
-}
-
-spec fn is_set_from(found: Setting, option: OptionSpec, given: Argument?) -> Bool {
-  if given is some(argument) {
-    identical(option.accepts.decode(argument.value.text), some(found.value))
-  } else {
-    identical(option.default, some(found.value))
+    settings[index].name == option.name and is_accepted(option.accepts, settings[index].value)
   }
 }
