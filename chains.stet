@@ -6,6 +6,7 @@
 pub module
 
 import ./src/catalog
+import ./src/meaning
 import ./src/node
 import ./src/options
 import ./src/order
@@ -66,12 +67,20 @@ pub fn parse(known: Catalog, text: Str, max_ports: Size = default_max_ports) -> 
     }
   }
 
+  // Every option value, port, label and connection is the one that the text and the catalog give.
+  claim if succeeds and syntax.read_calls(text) returns calls {
+    meaning.is_plan_for(known, calls, max_ports, result)
+  }
+
+  claim if syntax.read_calls(text) fails mistake { fails refusal and refusal == mistake }
   claim terminates
 
   nodes = node.resolve_all(known, syntax.read_calls(text), max_ports)
   stages = wiring.wire(nodes)
   wiring.check_types(known, stages)
-  plan.assemble(order.runnable(stages))
+  ordered = order.runnable(stages)
+  proof meaning.survives_ordering(nodes, stages, ordered)
+  plan.assemble(ordered)
 }
 
 // Returns an option's value as it has to be written in a chain string. Whatever the value holds,

@@ -33,7 +33,7 @@ pub fn runnable(stages: [Stage]) -> List<Stage> {
 }
 
 // Where each stage goes, and where the stage at each new position comes from.
-pub type Moves { destination: List<Size>, origin: List<Size> }
+pub type Moves { pub readonly destination: List<Size>, pub readonly origin: List<Size> }
   claim @destination.size == @origin.size
   claim every from, to in @destination { to < @origin.size and @origin[to] == from }
   claim every to, from in @origin { from < @destination.size and @destination[from] == to }

@@ -177,11 +177,17 @@ proof fn keeps_the_rules(before: [Stage], after: [Stage], moves: Moves) {
   }
 }
 
-spec fn Moves.undo(self, id: PortId) -> PortId {
+pub spec fn Moves.undo(self, id: PortId) -> PortId {
   PortId { stage: @origin.get(id.stage) else id.stage, port: id.port }
 }
 
-proof fn was_the_same_port(before: [Stage], after: [Stage], moves: Moves, side: Side, id: PortId) {
+pub proof fn was_the_same_port(
+  before: [Stage],
+  after: [Stage],
+  moves: Moves,
+  side: Side,
+  id: PortId,
+) {
   require is_rearranged(before, after, moves)
 
   spec was = moves.undo(id)

@@ -10,27 +10,7 @@ pub fn wire(nodes: [Node]) -> List<Stage> {
   claim fails
     == not (has_distinct_labels(nodes, :output, _ => true)
       and has_distinct_labels(nodes, :input, label => is_produced(nodes, label)))
-  claim if succeeds {
-    result.size == nodes.size and every at, each in nodes { is_made_from(result[at], each) }
-  }
-
-  // These are all of the connections, and the only ones.
-  claim if succeeds {
-    every from: PortId {
-      every to: PortId {
-        rules.has_peer(result, :input, to, from) == belong_together(nodes, from, to)
-      }
-    }
-  }
-
-  claim if succeeds {
-    every from: PortId {
-      every to: PortId {
-        rules.has_peer(result, :output, from, to) == belong_together(nodes, from, to)
-      }
-    }
-  }
-
+  claim if succeeds { is_wiring_of(nodes, result) }
   claim if succeeds { rules.is_paired(result) }
   claim if succeeds { rules.honors_labels(result) }
   claim if succeeds { rules.produces_labels_once(result) }
@@ -154,9 +134,25 @@ pub fn check_types(catalog: Catalog, stages: [Stage]) {
 
 // The claims above are written in terms of these definitions.
 
+// There's a stage for each node, and these are all of their connections, and the only ones.
+pub spec fn is_wiring_of(nodes: [Node], stages: [Stage]) -> Bool {
+  stages.size == nodes.size
+    and (every at, each in nodes { is_made_from(stages[at], each) })
+    and (every from: PortId {
+      every to: PortId {
+        rules.has_peer(stages, :input, to, from) == belong_together(nodes, from, to)
+      }
+    })
+    and every from: PortId {
+      every to: PortId {
+        rules.has_peer(stages, :output, from, to) == belong_together(nodes, from, to)
+      }
+    }
+}
+
 // An output and an input belong together if they have the same label, or if they're equally far
 // into the unlabeled ports on the two sides of a comma.
-spec fn belong_together(nodes: [Node], from: PortId, to: PortId) -> Bool {
+pub spec fn belong_together(nodes: [Node], from: PortId, to: PortId) -> Bool {
   if not (has_port(nodes, :output, from) and has_port(nodes, :input, to)) { return false }
   if label_of(nodes, :output, from) is some(label) { return label_of(nodes, :input, to) == label }
 
@@ -192,7 +188,7 @@ spec fn has_distinct_labels(nodes: [Node], side: Side, is_wanted: fn(Str) -> Boo
   }
 }
 
-spec fn is_made_from(made: Stage, from: Node) -> Bool {
+pub spec fn is_made_from(made: Stage, from: Node) -> Bool {
   made.name == from.name.text
     and made.place == from.name.place
     and identical(made.settings, from.settings)

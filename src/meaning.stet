@@ -1,0 +1,82 @@
+// What a chain string asks for, from its text to its plan. Only parse's claims use these
+// definitions.
+import ./catalog { Catalog }
+import ./node { Node }
+import ./order { Moves }
+import ./plan { Plan }
+import ./rules
+import ./stage { PortId, Stage }
+import ./syntax { Call }
+import ./wiring
+
+// The plan is what these calls ask for, and nothing more. Each node is a call with the settings and
+// the ports that it gets from the catalog, and the moves say where it is in the plan.
+pub spec fn is_plan_for(known: Catalog, calls: [Call], max_ports: Size, found: Plan) -> Bool {
+  any nodes: List<Node> {
+    node.are_resolved(known, calls, nodes)
+      and node.total_ports(nodes) <= max_ports
+      and keeps_a_runnable_order(nodes, found.stages)
+      and any moves: Moves { follows(nodes, found.stages, moves) }
+  }
+}
+
+// Each node is there once, with its settings, ports and labels, and two ports are connected exactly
+// when a label or a comma joins them.
+spec fn follows(nodes: [Node], stages: [Stage], moves: Moves) -> Bool {
+  stages.size == nodes.size
+    and moves.origin.size == nodes.size
+    and (every at, written in moves.origin { wiring.is_made_from(stages[at], nodes[written]) })
+    and every from: PortId {
+      every to: PortId {
+        rules.has_peer(stages, :input, to, from)
+          == wiring.belong_together(nodes, moves.undo(from), moves.undo(to))
+      }
+    }
+}
+
+spec fn keeps_a_runnable_order(nodes: [Node], stages: [Stage]) -> Bool {
+  stages.size == nodes.size
+    and (not flows_forward(nodes)
+      or every at, each in nodes { stages[at].place == each.name.place })
+}
+
+// Each stage is written after all that feed it.
+spec fn flows_forward(nodes: [Node]) -> Bool {
+  every from: PortId {
+    every to: PortId {
+      not wiring.belong_together(nodes, from, to) or from.stage < to.stage
+    }
+  }
+}
+
+// The steps' claims add up to parse's.
+pub proof fn survives_ordering(nodes: [Node], wired: [Stage], ordered: [Stage]) {
+  require wiring.is_wiring_of(nodes, wired)
+  require any moves: Moves { order.is_rearranged(wired, ordered, moves) }
+  require if rules.is_runnable(wired) { order.is_in_same_order(wired, ordered) }
+  claim any moves: Moves { follows(nodes, ordered, moves) }
+  claim keeps_a_runnable_order(nodes, ordered)
+
+  if flows_forward(nodes) {
+    prove every at, each in wired {
+      every port, input in each.inputs {
+        if input.peer is some(from) { from.stage < at }
+      }
+    } by {
+      prove rules.has_peer(wired, :input, PortId { stage: at, port }, input.peer)
+    }
+  }
+
+  prove every moves: Moves {
+    if order.is_rearranged(wired, ordered, moves) { follows(nodes, ordered, moves) }
+  } by {
+    prove every from: PortId {
+      every to: PortId {
+        rules.has_peer(ordered, :input, to, from)
+          == wiring.belong_together(nodes, moves.undo(from), moves.undo(to))
+      }
+    } by {
+      order.was_the_same_port(wired, ordered, moves, :input, to)
+    }
+  }
+}
