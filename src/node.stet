@@ -1,7 +1,7 @@
 // Looks a call up in the catalog, to find its settings and its ports.
 import ./catalog { Catalog, PortSpec }
 import ./options { Setting }
-import ./refusal { Refusal }
+import ./refusal { Place, Refusal }
 import ./syntax { Call, Word }
 
 pub type Side = input | output
@@ -30,12 +30,13 @@ pub fn Node.ports(self, side: Side) -> read Ports {
 pub fn resolve_all(catalog: Catalog, calls: [Call], max_ports: Size) -> List<Node> {
   claim if succeeds { are_resolved(catalog, calls, result) }
   claim if succeeds { total_ports(result) <= max_ports }
+  claim if fails refusal { blames_a_call(catalog, calls, max_ports, refusal) }
 
   var nodes = List<Node>(), room = max_ports
   nodes.reserve(calls.size)
   for at, call in calls {
     invariant nodes.size == at and room == max_ports - total_ports(nodes)
-    invariant every done in 0..at { is_resolved(catalog, calls[done], nodes[done]) }
+    invariant are_resolved(catalog, calls[..at], nodes)
 
     node = resolve(catalog, call, room) else {
       message =
@@ -55,6 +56,9 @@ fn resolve(catalog: Catalog, call: Call, room: Size) -> Node? {
   claim if succeeds and result is some(node) {
     is_resolved(catalog, call, node) and total_ports([node]) <= room
   }
+
+  claim if succeeds and result is none { lacks_room(catalog, call, room) }
+  claim if fails refusal { blames_this_call(catalog, call, room, refusal) }
 
   stage = catalog.get(call.name.text) else {
     message = "there's no stage named {call.name.text}"
@@ -126,6 +130,48 @@ pub spec fn is_resolved(catalog: Catalog, call: Call, node: Node) -> Bool {
     and node.outputs.specs == ports_for(stage.outputs, node.settings)
     and node.inputs.labels == call.input_labels
     and node.outputs.labels == call.output_labels
+}
+
+// The refusal is for the first call that has a mistake.
+pub spec fn blames_a_call(
+  catalog: Catalog,
+  calls: [Call],
+  max_ports: Size,
+  refusal: Refusal,
+) -> Bool {
+  any earlier: List<Node> {
+    earlier.size < calls.size
+      and are_resolved(catalog, calls[..earlier.size], earlier)
+      and total_ports(earlier) <= max_ports
+      and blames_this_call(catalog, calls[earlier.size], max_ports - total_ports(earlier), refusal)
+  }
+}
+
+spec fn blames_this_call(catalog: Catalog, call: Call, room: Int, refusal: Refusal) -> Bool {
+  stage = catalog.get(call.name.text)
+    else return refusal.reason == :unknown_stage and refusal.places == [call.name.place]
+
+  match refusal.reason {
+    :too_many_ports => lacks_room(catalog, call, room) and refusal.places == [call.name.place]
+    :too_many_labels => any settings: List<Setting> {
+      options.are_bound(stage.options, call.arguments, settings)
+        and (is_first_extra(refusal.places, call.input_labels, ports_for(stage.inputs, settings))
+          or is_first_extra(refusal.places, call.output_labels, ports_for(stage.outputs, settings)))
+    }
+    else => options.blames_an_option(call.name, stage.options, call.arguments, refusal)
+  }
+}
+
+spec fn lacks_room(catalog: Catalog, call: Call, room: Int) -> Bool {
+  catalog.get(call.name.text) is some(stage) and any settings: List<Setting> {
+    options.are_bound(stage.options, call.arguments, settings)
+      and ports_for(stage.inputs, settings).size + ports_for(stage.outputs, settings).size > room
+  }
+}
+
+// The one place is that of the first label that has no port.
+spec fn is_first_extra(places: [Place], labels: [Word], ports: [PortSpec]) -> Bool {
+  ports.size < labels.size and places == [labels[ports.size].place]
 }
 
 // The catalog's ports in their order, each as many times as its count says.

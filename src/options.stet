@@ -67,6 +67,7 @@ pub data Setting { name: Text, value: Value, place: Place? }
 pub fn bind(stage: Word, options: [OptionSpec], arguments: [Argument]) -> List<Setting> {
   claim if succeeds { are_bound(options, arguments, result) }
   claim if succeeds and has_valid_defaults(options) { conforms(result, options) }
+  claim if fails refusal { blames_an_option(stage, options, arguments, refusal) }
 
   var given = List<Argument?>.filled(options.size, none)
   for position, argument in arguments {
@@ -77,7 +78,9 @@ pub fn bind(stage: Word, options: [OptionSpec], arguments: [Argument]) -> List<S
     }
 
     invariant every at, slot in given {
-      slot is none or any done in 0..position { target(options, arguments[done], done) == at }
+      slot is none or any done in 0..position {
+        slot == arguments[done] and target(options, arguments[done], done) == at
+      }
     }
 
     index = option_index(stage, options, arguments, position)
@@ -100,6 +103,8 @@ fn option_index(stage: Word, options: [OptionSpec], arguments: [Argument], posit
   claim if succeeds {
     result < options.size and target(options, arguments[position], position) == result
   }
+
+  claim if fails refusal { blames_an_argument(options, arguments, position, refusal) }
 
   argument = arguments[position]
   if argument.name is some(name) {
@@ -126,6 +131,17 @@ fn option_index(stage: Word, options: [OptionSpec], arguments: [Argument], posit
 fn setting(stage: Word, option: OptionSpec, given: Argument?) -> Setting {
   claim if succeeds { is_set_from(result, option, given) }
   claim if succeeds and given is not none { is_accepted(option.accepts, result.value) }
+  claim if fails refusal {
+    if given is some(argument) {
+      refusal.reason == :bad_value
+        and refusal.places == [argument.value.place]
+        and not is_valid(option, argument)
+    } else {
+      refusal.reason == :missing_option
+        and refusal.places == [stage.place]
+        and option.default is none
+    }
+  }
 
   argument = given else {
     value = option.default else {
@@ -158,6 +174,55 @@ pub spec fn are_bound(options: [OptionSpec], arguments: [Argument], settings: [S
     and every index, option in options {
       is_given(options, arguments, index) or is_set_from(settings[index], option, none)
     }
+}
+
+// The call has the mistake that the reason names, at the refusal's places.
+pub spec fn blames_an_option(
+  stage: Word,
+  options: [OptionSpec],
+  arguments: [Argument],
+  refusal: Refusal,
+) -> Bool {
+  if refusal.reason == :missing_option {
+    refusal.places == [stage.place] and any index, option in options {
+      option.default is none and not is_given(options, arguments, index)
+    }
+  } else {
+    any position in 0..arguments.size { blames_an_argument(options, arguments, position, refusal) }
+  }
+}
+
+spec fn blames_an_argument(
+  options: [OptionSpec],
+  arguments: [Argument],
+  position: Size,
+  refusal: Refusal,
+) -> Bool {
+  argument = arguments.get(position) else return false
+  index = target(options, argument, position)
+  match refusal.reason {
+    :unknown_option =>
+      index is none and argument.name is some(name) and refusal.places == [name.place]
+    :too_many_options =>
+      argument.name is none and position >= options.size and refusal.places == [argument.place]
+    :positional_after_named => argument.name is none
+      and position > 0
+      and arguments[position - 1].name is not none
+      and refusal.places == [argument.place]
+    :option_given_twice => index is not none and any earlier in 0..position {
+      target(options, arguments[earlier], earlier) == index
+        and refusal.places == [arguments[earlier].place, argument.place]
+    }
+    :bad_value => index is some(at)
+      and 0 <= at < options.size
+      and not is_valid(options[at], argument)
+      and refusal.places == [argument.value.place]
+    else => false
+  }
+}
+
+spec fn is_valid(option: OptionSpec, argument: Argument) -> Bool {
+  spelled(option.accepts, argument.value.text) is some(value) and is_accepted(option.accepts, value)
 }
 
 // The index of the option that an argument is for.
