@@ -72,6 +72,11 @@ pub fn parse(known: Catalog, text: Str, max_ports: Size = default_max_ports) -> 
     meaning.is_plan_for(known, calls, max_ports, result)
   }
 
+  // A chain is only refused for a mistake that it has, so one that has none is accepted.
+  claim if fails refusal and syntax.read_calls(text) returns calls {
+    meaning.is_refusal_for(known, calls, max_ports, refusal)
+  }
+
   claim if syntax.read_calls(text) fails mistake { fails refusal and refusal == mistake }
   claim terminates
 

@@ -4,6 +4,7 @@ import ./catalog { Catalog }
 import ./node { Node }
 import ./order { Moves }
 import ./plan { Plan }
+import ./refusal { Refusal }
 import ./rules
 import ./stage { PortId, Stage }
 import ./syntax { Call }
@@ -17,6 +18,33 @@ pub spec fn is_plan_for(known: Catalog, calls: [Call], max_ports: Size, found: P
       and node.total_ports(nodes) <= max_ports
       and keeps_a_runnable_order(nodes, found.stages)
       and any moves: Moves { follows(nodes, found.stages, moves) }
+  }
+}
+
+// The calls do have the mistake that the refusal names, and its places are the ones involved. They
+// also pass each check that comes before that one.
+pub spec fn is_refusal_for(
+  known: Catalog,
+  calls: [Call],
+  max_ports: Size,
+  refusal: Refusal,
+) -> Bool {
+  node.blames_a_call(known, calls, max_ports, refusal) or any nodes: List<Node> {
+    node.are_resolved(known, calls, nodes)
+      and node.total_ports(nodes) <= max_ports
+      and blames_the_wiring(known, nodes, refusal)
+  }
+}
+
+spec fn blames_the_wiring(known: Catalog, nodes: [Node], refusal: Refusal) -> Bool {
+  wiring.blames_a_label(nodes, refusal) or any stages: List<Stage> {
+    wiring.is_wiring_of(nodes, stages)
+      and rules.is_wired(stages)
+      and if rules.has_compatible_types(known, stages) {
+        order.blames_a_loop(stages, refusal)
+      } else {
+        wiring.blames_a_connection(known, stages, refusal)
+      }
   }
 }
 

@@ -4,12 +4,14 @@ import ./node { Node, Ports, Side }
 import ./refusal { Place, Refusal }
 import ./rules
 import ./stage { Port, PortId, Stage }
+import ./syntax { Word }
 
 // Returns a stage for each node, in the same order.
 pub fn wire(nodes: [Node]) -> List<Stage> {
   claim fails
     == not (has_distinct_labels(nodes, :output, _ => true)
       and has_distinct_labels(nodes, :input, label => is_produced(nodes, label)))
+  claim if fails refusal { blames_a_label(nodes, refusal) }
   claim if succeeds { is_wiring_of(nodes, result) }
   claim if succeeds { rules.is_paired(result) }
   claim if succeeds { rules.honors_labels(result) }
@@ -32,6 +34,12 @@ pub fn wire(nodes: [Node]) -> List<Stage> {
 // Finds the port that has each wanted label on this side, and fails if several have it.
 fn index_labels(nodes: [Node], side: Side, is_wanted: fn(Str) -> Bool) -> Map<Text, PortId> {
   claim fails == not has_distinct_labels(nodes, side, is_wanted)
+  claim if fails refusal {
+    any label: Text {
+      is_wanted(label) and blames_every_use(nodes, side, label, refusal)
+    }
+  }
+
   claim if succeeds {
     every label, id in result { is_wanted(label) and label_of(nodes, side, id) == label }
   }
@@ -66,9 +74,17 @@ fn index_labels(nodes: [Node], side: Side, is_wanted: fn(Str) -> Bool) -> Map<Te
 }
 
 fn repeated_label(nodes: [Node], side: Side, label: Str) -> Refusal {
+  claim result.places == uses(nodes, side, label)
+  claim result.reason == if side is :output { :label_produced_twice } else { :label_consumed_twice }
+
   var places = List<Place>()
-  for each in nodes {
-    for word in each.ports(side).labels {
+  for at, each in nodes {
+    invariant places == uses(nodes[..at], side, label)
+
+    for port, word in each.ports(side).labels {
+      invariant places
+        == uses(nodes[..at], side, label) + places_of(each.ports(side).labels[..port], label)
+
       if word.text == label { places.push(word.place) }
     }
   }
@@ -118,6 +134,7 @@ fn implied_peer(nodes: [Node], side: Side, id: PortId) -> PortId? {
 // Fails at the first connection whose output can't feed its input.
 pub fn check_types(catalog: Catalog, stages: [Stage]) {
   claim succeeds == rules.has_compatible_types(catalog, stages)
+  claim if fails refusal { blames_a_connection(catalog, stages, refusal) }
 
   for each in stages {
     for input in each.inputs {
@@ -160,6 +177,45 @@ pub spec fn belong_together(nodes: [Node], from: PortId, to: PortId) -> Bool {
     and nodes[to.stage].follows_comma
     and to.port - nodes[to.stage].inputs.labels.size
       == from.port - nodes[from.stage].outputs.labels.size
+}
+
+// The refusal is for a label that two outputs have, or that an output and two inputs have.
+pub spec fn blames_a_label(nodes: [Node], refusal: Refusal) -> Bool {
+  any label: Text {
+    blames_every_use(nodes, :output, label, refusal)
+      or (is_produced(nodes, label) and blames_every_use(nodes, :input, label, refusal))
+  }
+}
+
+spec fn blames_every_use(nodes: [Node], side: Side, label: Str, refusal: Refusal) -> Bool {
+  refusal.reason == (if side is :output { :label_produced_twice } else { :label_consumed_twice })
+    and refusal.places == uses(nodes, side, label)
+    and any a: PortId {
+      any b: PortId {
+        a != b and label_of(nodes, side, a) == label and label_of(nodes, side, b) == label
+      }
+    }
+}
+
+// Each place where the label is written on this side, from left to right.
+spec fn uses(nodes: [Node], side: Side, label: Str) -> List<Place> {
+  nodes.flat_map(each => places_of(each.ports(side).labels, label))
+}
+
+spec fn places_of(labels: [Word], label: Str) -> List<Place> {
+  labels.filter(word => word.text == label).map(word => word.place)
+}
+
+// The refusal is at the two ends of a connection whose types don't fit.
+pub spec fn blames_a_connection(catalog: Catalog, stages: [Stage], refusal: Refusal) -> Bool {
+  refusal.reason == :incompatible_types and any each in stages {
+    any input in each.inputs {
+      input.peer is some(from)
+        and rules.has_port(stages, :output, from)
+        and not catalog.is_compatible(stages[from.stage].outputs[from.port].type, input.type)
+        and refusal.places == [stages[from.stage].outputs[from.port].place, input.place]
+    }
+  }
 }
 
 spec fn has_port(nodes: [Node], side: Side, id: PortId) -> Bool {
