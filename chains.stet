@@ -79,6 +79,7 @@ pub fn parse(known: Catalog, text: Str, max_ports: Size = default_max_ports) -> 
 
   claim if syntax.read_calls(text) fails mistake { fails refusal and refusal == mistake }
   claim terminates
+  claim never panics
 
   nodes = node.resolve_all(known, syntax.read_calls(text), max_ports)
   stages = wiring.wire(nodes)

@@ -42,9 +42,10 @@ pub BadStage is Shown {
 }
 
 pub type Catalog { stages: Map<Text, StageSpec>, conversions: Set<(Text, Text)> }
-  claim every _, stage in @stages { options.has_valid_defaults(stage.options) }
+  claim every _, stage in @stages { is_consistent(stage) }
 
 pub fn Catalog.new() -> Catalog {
+  claim every name: Text { result.get(name) is none }
   claim every from: Text {
     every to: Text { result.is_compatible(from, to) == (from == to) }
   }
@@ -60,6 +61,12 @@ pub fn Catalog.add(edit self, take stage: StageSpec) fails BadStage {
     identical(self, old self)
   }
 
+  claim succeeds == ((old self).get(old stage.name) is none and is_consistent(old stage))
+  claim identical(@conversions, old @conversions)
+  claim every other: Text {
+    other == old stage.name or identical(@get(other), (old self).get(other))
+  }
+
   if @stages.has(stage.name) { fail BadStage { name: stage.name, flaw: :already_added } }
   if first_flaw(stage) is some(flaw) { fail BadStage { name: stage.name, flaw } }
   @stages[stage.name] = stage
@@ -70,6 +77,7 @@ pub fn Catalog.get(self, name: Str) -> read StageSpec? { @stages.get(name) }
 // Lets outputs of one type feed inputs of another. That doesn't allow the reverse, and two such
 // steps don't add up to a third.
 pub fn Catalog.allow(edit self, output_type: Str, input_type: Str) {
+  claim identical(@stages, old @stages)
   claim every from: Text {
     every to: Text {
       @is_compatible(from, to)
@@ -86,7 +94,7 @@ pub fn Catalog.is_compatible(self, output_type: Str, input_type: Str) -> Bool {
 }
 
 fn first_flaw(stage: StageSpec) -> Flaw? {
-  claim if result is none { options.has_valid_defaults(stage.options) }
+  claim (result is none) == is_consistent(stage)
 
   if not syntax.is_name(stage.name) { return :bad_name }
 
@@ -114,6 +122,27 @@ fn first_flaw(stage: StageSpec) -> Flaw? {
 // Each value has to be a possible size. It's parse's max_ports that keeps the ports within memory.
 fn can_count(option: OptionSpec) -> Bool {
   option.accepts is :integer(low, high) and low >= 0 and Size.of(high) is not none
+}
+
+spec fn is_consistent(stage: StageSpec) -> Bool {
+  syntax.is_name(stage.name)
+    and (every option in stage.options { syntax.is_name(option.name) })
+    and stage.options.all_distinct(option => option.name)
+    and options.has_valid_defaults(stage.options)
+    and are_countable(stage.inputs, stage.options)
+    and are_countable(stage.outputs, stage.options)
+}
+
+// Each count is an integer option whose values are all sizes.
+spec fn are_countable(ports: [PortSpec], known: [OptionSpec]) -> Bool {
+  every port in ports {
+    port.count_option is none or any option in known {
+      port.count_option == option.name
+        and option.accepts is :integer(low, high)
+        and low >= 0
+        and 0 <= high <= Size.largest()
+    }
+  }
 }
 
 // There's a stage of this name, and these are valid settings for it.

@@ -56,6 +56,14 @@ test "a second stage of the same name is refused, and the first is kept" {
 expect "{BadStage { name: "mix", flaw: :repeated_option("n") }}"
   == "can't add the stage mix: it has two options named n"
 
+test "a stage and a conversion may be added in either order" {
+  var catalog = Catalog.new()
+  catalog.add(StageSpec { name: "first" })
+  catalog.allow("mask", "image")
+  catalog.add(StageSpec { name: "second" })
+  expect catalog.get("first") is not none and catalog.is_compatible("mask", "image")
+}
+
 test "a type fits itself, and another only as it was allowed to" {
   var catalog = Catalog.new()
   catalog.allow("mask", "gray")

@@ -53,6 +53,7 @@ pub fn resolve_all(catalog: Catalog, calls: [Call], max_ports: Size) -> List<Nod
 
 // Returns none if there isn't room for this many more ports.
 fn resolve(catalog: Catalog, call: Call, room: Size) -> Node? {
+  claim never panics
   claim if succeeds and result is some(node) {
     is_resolved(catalog, call, node) and total_ports([node]) <= room
   }
@@ -75,6 +76,8 @@ fn resolve(catalog: Catalog, call: Call, room: Size) -> Node? {
 
 // Repeats each spec once for every port that it stands for, or returns none if there isn't room.
 fn expand(specs: [PortSpec], settings: [Setting], room: Size) -> List<PortSpec>? {
+  proved require every spec in specs { has_count(spec, settings) }
+  claim never panics
   claim if result is some(ports) { ports == ports_for(specs, settings) }
   claim (result is none) == (ports_for(specs, settings).size > room)
 
@@ -93,6 +96,8 @@ fn expand(specs: [PortSpec], settings: [Setting], room: Size) -> List<PortSpec>?
 }
 
 fn port_count(spec: PortSpec, settings: [Setting]) -> Size {
+  proved require has_count(spec, settings)
+  claim never panics
   claim result == count_for(spec, settings)
 
   name = spec.count_option else return 1
@@ -177,6 +182,13 @@ spec fn is_first_extra(places: [Place], labels: [Word], ports: [PortSpec]) -> Bo
 // The catalog's ports in their order, each as many times as its count says.
 spec fn ports_for(specs: [PortSpec], settings: [Setting]) -> List<PortSpec> {
   specs.flat_map(spec => range_list(0, count_for(spec, settings)).map(_ => spec))
+}
+
+spec fn has_count(spec: PortSpec, settings: [Setting]) -> Bool {
+  spec.count_option is none
+    or (settings.find_where(setting => spec.count_option == setting.name) is some(at)
+      and settings[at].value is :integer(n)
+      and 0 <= n <= Size.largest())
 }
 
 spec fn count_for(spec: PortSpec, settings: [Setting]) -> Int {

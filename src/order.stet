@@ -10,6 +10,7 @@ import ./stage { Port, PortId, Stage }
 // Returns the stages with each after all that feed it, and their peers renumbered to match.
 pub fn runnable(stages: [Stage]) -> List<Stage> {
   proved require rules.is_wired(stages)
+  claim never panics
   claim if succeeds { rules.is_runnable(result) and rules.is_wired(result) }
   claim if succeeds {
     every known: Catalog {
@@ -25,6 +26,7 @@ pub fn runnable(stages: [Stage]) -> List<Stage> {
   claim if rules.is_runnable(stages) { succeeds and is_in_same_order(stages, result) }
   claim if fails refusal { blames_a_loop(stages, refusal) }
 
+  proof rules.paired_peers_exist(stages)
   moves = feeders_first(stages)
   rearranged = rearrange(stages, moves)
   proof feeders_end_up_first(stages, rearranged, moves)
@@ -39,7 +41,8 @@ pub type Moves { pub readonly destination: List<Size>, pub readonly origin: List
   claim every to, from in @origin { from < @destination.size and @destination[from] == to }
 
 fn rearrange(stages: [Stage], moves: Moves) -> List<Stage> {
-  proved require moves.origin.size == stages.size
+  proved require moves.origin.size == stages.size and rules.peers_exist(stages)
+  claim never panics
   claim is_rearranged(stages, result, moves)
 
   moves.origin.map(from => {
@@ -49,6 +52,11 @@ fn rearrange(stages: [Stage], moves: Moves) -> List<Stage> {
 }
 
 fn renumber(ports: [Port], moves: Moves) -> List<Port> {
+  proved require every port in ports {
+    if port.peer is some(id) { id.stage < moves.destination.size }
+  }
+
+  claim never panics
   claim is_renumbered(ports, result, moves)
 
   ports.map(port => Port {
@@ -65,6 +73,7 @@ type Mark = unseen | waiting(Size) | placed(Size)
 // real.
 fn feeders_first(stages: [Stage]) -> Moves {
   proved require feeders_exist(stages)
+  claim never panics
   claim if succeeds {
     result.origin.size == stages.size and puts_feeders_first(stages, result)
   }

@@ -29,6 +29,34 @@ pub spec fn is_paired(stages: [Stage]) -> Bool {
   }
 }
 
+pub spec fn peers_exist(stages: [Stage]) -> Bool {
+  every each in stages {
+    (every input in each.inputs {
+      if input.peer is some(from) { has_port(stages, :output, from) }
+    })
+      and every output in each.outputs {
+        if output.peer is some(to) { has_port(stages, :input, to) }
+      }
+  }
+}
+
+pub proof fn paired_peers_exist(stages: [Stage]) {
+  require is_paired(stages)
+  claim peers_exist(stages)
+
+  prove every at, each in stages {
+    every port, input in each.inputs {
+      has_peer(stages, :input, PortId { stage: at, port }, input.peer)
+    }
+  }
+
+  prove every at, each in stages {
+    every port, output in each.outputs {
+      has_peer(stages, :output, PortId { stage: at, port }, output.peer)
+    }
+  }
+}
+
 pub spec fn honors_labels(stages: [Stage]) -> Bool {
   every from: PortId {
     every to: PortId { honors_label(stages, from, to) }

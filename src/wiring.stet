@@ -133,9 +133,12 @@ fn implied_peer(nodes: [Node], side: Side, id: PortId) -> PortId? {
 
 // Fails at the first connection whose output can't feed its input.
 pub fn check_types(catalog: Catalog, stages: [Stage]) {
+  proved require rules.is_paired(stages)
+  claim never panics
   claim succeeds == rules.has_compatible_types(catalog, stages)
   claim if fails refusal { blames_a_connection(catalog, stages, refusal) }
 
+  proof rules.paired_peers_exist(stages)
   for each in stages {
     for input in each.inputs {
       from = input.peer else continue
