@@ -31,6 +31,9 @@ pub type Plan {
   claim every id in @open_inputs { rules.has_peer(@stages, :input, id, none) }
   claim every id in @open_outputs { rules.has_peer(@stages, :output, id, none) }
 
+  claim follows_the_inputs(@connections)
+  claim is_in_written_order(@stages, @open_inputs) and is_in_written_order(@stages, @open_outputs)
+
   claim rules.is_runnable(@stages)
   claim rules.honors_labels(@stages) and rules.produces_labels_once(@stages)
 
@@ -56,6 +59,7 @@ pub fn assemble(take stages: List<Stage>) -> Plan {
 
 fn list_connections(stages: [Stage]) -> List<Connection> {
   proved require rules.is_paired(stages)
+  claim follows_the_inputs(result)
   claim every link in result { rules.has_peer(stages, :input, link.to, link.from) }
   claim every id: PortId {
     result.count(link => link.to == id) == Int(rules.peer_of(stages, :input, id) is not none)
@@ -81,16 +85,21 @@ fn list_connections(stages: [Stage]) -> List<Connection> {
 }
 
 fn list_open(stages: [Stage], side: Side) -> List<PortId> {
+  claim is_in_written_order(stages, result)
   claim every id: PortId {
     result.count_of(id) == Int(rules.has_peer(stages, side, id, none))
   }
 
   var found = List<PortId>()
   for at, each in stages {
+    invariant is_in_plan_order(found) and every id in found { id.is_before(at, 0) }
+
     for port, candidate in each.ports(side) {
       invariant every id: PortId {
         found.count_of(id) == Int(id.is_before(at, port) and rules.has_peer(stages, side, id, none))
       }
+
+      invariant is_in_plan_order(found) and every id in found { id.is_before(at, port) }
 
       if candidate.peer is none { found.push(PortId { stage: at, port }) }
     }
@@ -100,9 +109,33 @@ fn list_open(stages: [Stage], side: Side) -> List<PortId> {
   found
 }
 
+spec fn follows_the_inputs(links: [Connection]) -> Bool {
+  every later, link in links {
+    every earlier in 0..later { links[earlier].to.is_before(link.to.stage, link.to.port) }
+  }
+}
+
+spec fn is_in_plan_order(ids: [PortId]) -> Bool {
+  every later, id in ids {
+    every earlier in 0..later { ids[earlier].is_before(id.stage, id.port) }
+  }
+}
+
+// They go by where their stages are written, and within a stage by their own order.
+spec fn is_in_written_order(stages: [Stage], ids: [PortId]) -> Bool {
+  (every id in ids { id.stage < stages.size }) and every later, id in ids {
+    every earlier in ids[..later] {
+      stages[earlier.stage].place.start <= stages[id.stage].place.start
+        and (earlier.stage != id.stage or earlier.port < id.port)
+    }
+  }
+}
+
 // The list has one connection for each connected input before this one, and no others.
 spec fn lists_connections_before(stages: [Stage], found: [Connection], at: Int, port: Int) -> Bool {
   (every link in found { rules.has_peer(stages, :input, link.to, link.from) })
+    and (every link in found { link.to.is_before(at, port) })
+    and follows_the_inputs(found)
     and (every id: PortId {
       found.count(link => link.to == id)
         == Int(id.is_before(at, port) and rules.peer_of(stages, :input, id) is not none)

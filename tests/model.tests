@@ -154,6 +154,7 @@ fn expect_same_plan(plan: Plan, stages: [Written], wired: Wired, offsets: [Int])
   }
 
   expect plan.connections.all(each => each.from.stage < each.to.stage)
+  expect plan.connections.map(each => (each.to.stage, each.to.port)).is_sorted()
   if wired.links.all(((from, to)) => from.stage < to.stage) { expect origin.is_sorted() }
 
   links = plan.connections.map(each => (written_at(each.from, origin), written_at(each.to, origin)))
