@@ -78,6 +78,7 @@ pub fn parse(known: Catalog, text: Str, max_ports: Size = default_max_ports) -> 
   }
 
   claim if syntax.read_calls(text) fails mistake { fails refusal and refusal == mistake }
+
   claim terminates
   claim never panics
 
@@ -92,3 +93,12 @@ pub fn parse(known: Catalog, text: Str, max_ports: Size = default_max_ports) -> 
 // Returns an option's value as it has to be written in a chain string. Whatever the value holds,
 // it's read back as that one value, and can't add options, labels or stages.
 pub fn quote(value: Str) -> Text { syntax.quote(value) }
+
+// Whatever parse refuses can be given to `explain`, which requires this.
+pub proof fn refusals_are_inside_the_text(known: Catalog, text: Str, max_ports: Size) {
+  claim if parse(known, text, max_ports) fails refusal { meaning.is_inside(text, refusal) }
+
+  if parse(known, text, max_ports) fails refusal and syntax.read_calls(text) returns calls {
+    meaning.blames_what_was_read(known, text, calls, max_ports, refusal)
+  }
+}

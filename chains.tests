@@ -49,6 +49,10 @@ test "a stage's options are read by name and type" {
   expect title.text("words") == words and title.integer("size") == 12
   expect title.number("alpha") == 0.5 and title.flag("bold") == true
   expect title.value("color") is none and title.number("size") is none
+  expect title.integer("alpha") is none
+    and title.flag("size") is none
+    and title.text("bold") is none
+  expect parse(known, "title=x:1:0:false").stages[0].flag("bold") == false
 }
 
 test "each kind of refusal reaches the caller" {

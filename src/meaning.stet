@@ -108,3 +108,26 @@ pub proof fn survives_ordering(nodes: [Node], wired: [Stage], ordered: [Stage]) 
     }
   }
 }
+
+pub spec fn is_inside(text: Str, refusal: Refusal) -> Bool {
+  every place in refusal.places { place.end <= text.size }
+}
+
+pub proof fn blames_what_was_read(
+  known: Catalog,
+  text: Str,
+  calls: [Call],
+  max_ports: Size,
+  refusal: Refusal,
+) {
+  require every call in calls { syntax.is_call_in(text, call) }
+  require is_refusal_for(known, calls, max_ports, refusal)
+  claim is_inside(text, refusal)
+
+  prove if node.blames_a_call(known, calls, max_ports, refusal) { is_inside(text, refusal) }
+  prove every nodes: List<Node> {
+    if node.are_resolved(known, calls, nodes) and wiring.blames_a_label(nodes, refusal) {
+      is_inside(text, refusal)
+    }
+  }
+}

@@ -27,6 +27,11 @@ pub fn Stage.ports(self, side: Side) -> [Port] {
 // catalog gives the stage no such option. The four below also return none for an option of another
 // type.
 pub fn Stage.value(self, option: Str) -> read Value? {
+  claim (result is none) == @settings.all(setting => setting.name != option)
+  claim if result is some(found) {
+    any setting in @settings { setting.name == option and identical(setting.value, found) }
+  }
+
   (try @settings.first_where(setting => setting.name == option)).value
 }
 

@@ -79,6 +79,7 @@ fn read_call(edit input: Scanner, follows_comma: Bool) -> Call {
     arguments.push(read_argument(edit input))
     while input.eat_token(":") {
       invariant is_reading(input, old input.text)
+      invariant every argument in arguments { is_argument_in(input.text, argument) }
 
       arguments.push(read_argument(edit input))
     }
@@ -129,6 +130,7 @@ fn read_labels(edit input: Scanner) -> List<Word> {
 
 fn read_argument(edit input: Scanner) -> Argument {
   proved require is_reading(input, input.text)
+  claim if succeeds { is_argument_in(input.text, result) }
   claim is_reading(input, old input.text) and input.offset() >= old input.offset()
   claim if fails refusal { is_mistake_in(input.text, refusal) }
 
@@ -149,12 +151,14 @@ fn read_argument(edit input: Scanner) -> Argument {
 // Plain whitespace at either end isn't part of it.
 fn read_value(edit input: Scanner) -> Word {
   proved require is_reading(input, input.text)
+  claim if succeeds { result.place.end <= input.text.size }
   claim is_reading(input, old input.text) and input.offset() >= old input.offset()
   claim if fails refusal { is_mistake_in(input.text, refusal) }
 
   start = token_start(edit input)
   var text = "", end = start
   loop {
+    invariant end <= input.text.size
     invariant is_reading(input, old input.text)
 
     gap: Text = input.eat_while(spaces)
@@ -229,6 +233,7 @@ spec fn is_reading(input: Scanner, text: Str) -> Bool {
 
 pub spec fn is_call_in(text: Str, call: Call) -> Bool {
   is_name_in(text, call.name)
+    and (every argument in call.arguments { is_argument_in(text, argument) })
     and (every label in call.input_labels { is_label_in(text, label) })
     and every label in call.output_labels { is_label_in(text, label) }
 }
@@ -237,6 +242,12 @@ pub spec fn are_in_text_order(calls: [Call]) -> Bool {
   every later, call in calls {
     every earlier in 0..later { calls[earlier].name.place.start < call.name.place.start }
   }
+}
+
+spec fn is_argument_in(text: Str, argument: Argument) -> Bool {
+  argument.place.end <= text.size
+    and argument.value.place.end <= text.size
+    and if argument.name is some(name) { is_name_in(text, name) } else { true }
 }
 
 spec fn is_name_in(text: Str, name: Word) -> Bool {

@@ -202,10 +202,20 @@ spec fn blames_every_use(nodes: [Node], side: Side, label: Str, refusal: Refusal
 
 // Each place where the label is written on this side, from left to right.
 spec fn uses(nodes: [Node], side: Side, label: Str) -> List<Place> {
+  claim every place in result {
+    any each in nodes {
+      any word in each.ports(side).labels { word.place == place }
+    }
+  }
+
   nodes.flat_map(each => places_of(each.ports(side).labels, label))
 }
 
 spec fn places_of(labels: [Word], label: Str) -> List<Place> {
+  claim every place in result {
+    any word in labels { word.place == place }
+  }
+
   labels.filter(word => word.text == label).map(word => word.place)
 }
 
