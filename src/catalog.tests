@@ -56,6 +56,18 @@ test "a second stage of the same name is refused, and the first is kept" {
 expect "{BadStage { name: "mix", flaw: :repeated_option("n") }}"
   == "can't add the stage mix: it has two options named n"
 
+fn why(flaw: Flaw) -> Text {
+  "{BadStage { name: "mix", flaw }}".trim_prefix("can't add the stage mix: ")
+}
+
+test why {
+  :bad_name               => "a chain string can't spell its name"
+  :already_added          => "the catalog already has it"
+  :bad_option_name("a b") => "a chain string can't spell its option a b"
+  :bad_default("n")       => "its option n doesn't accept its own default"
+  :bad_count_option("n")  => "n has to be an integer option with an upper bound, and not negative"
+}
+
 test "a stage and a conversion may be added in either order" {
   var catalog = Catalog.new()
   catalog.add(StageSpec { name: "first" })

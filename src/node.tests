@@ -45,3 +45,5 @@ expect sample.nodes("[a][b]blur") fails Refusal {
   message: "blur has 1 input, so there's no port for [b]",
   ..,
 }
+
+expect sample.nodes("Blur") fails Refusal { message: "there's no stage named Blur", .. }

@@ -36,6 +36,7 @@ expect values("scale=8") == "8 1 false hold -"
 expect values("scale=8:0.5:true:wrap:hello") == "8 0.5 true wrap hello"
 expect values("scale=8:2:note=12:fast=1") == "8 2 true hold 12"
 expect values("scale=edge=wrap:fast=0:width='+8'") == "8 1 false wrap -"
+expect values("scale=8:note=' Kept '") == "8 1 false hold  Kept "
 expect values("scale=1:-1:false") == "1 -1 false hold -"
 expect values("scale=4096:25e-1") == "4096 2.5 false hold -"
 
@@ -70,3 +71,7 @@ expect complaint("scale=8:3") == "scale's option gamma has to be a number from -
 expect complaint("scale=8:fast=2") == "scale's option fast has to be true or false"
 expect complaint("scale=8:edge=Wrap") == "scale's option edge has to be one of wrap, hold"
 expect complaint("scale=8:1:0:wrap:x:y") == "scale takes 5 options"
+expect complaint("scale") == "scale needs its option width"
+expect complaint("scale=8:size=3") == "scale has no option named size"
+expect complaint("scale=8:fast=1:fast=0") == "scale's option fast is given twice"
+expect complaint("scale=width=8:2") == "a value with no name can't follow a named one"

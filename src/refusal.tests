@@ -12,6 +12,9 @@ fn explained(text: Str) -> List<Text> {
 expect explained("split[a][b];[b]blur[a]")
   == ["[a] is produced more than once", "  split[a][b];[b]blur[a]", "       ^^^           ^^^"]
 
+expect explained("blur[a];[a][a]mix")
+  == ["[a] can only feed one input", "  blur[a];[a][a]mix", "          ^^^^^^"]
+
 expect explained("blur,") == ["expected a stage's name", "  blur,", "       ^"]
 
 // The carets line up under wide characters, and nothing in the text can control the terminal.

@@ -56,7 +56,7 @@ expect complaint("a=b=[x]") == "expected a value (at offset 4)"
 expect complaint("a=x'y,b") == "this quote is never closed (at offset 3)"
 expect complaint(`a=x\`) == "expected a character after the backslash (at offset 4)"
 
-// These two try each ASCII character, against the lists in README.md.
+// These three try each ASCII character, against the lists in README.md.
 test "a label can have anything but spaces, brackets, commas and semicolons" {
   for byte in 0..128 {
     label = "a{Char(u8(byte))}b"
@@ -67,6 +67,17 @@ test "a label can have anything but spaces, brackets, commas and semicolons" {
       call = read_calls("[{label}]f[{label}]")[0]
       expect texts(call.input_labels + call.output_labels) == [label, label]
     }
+  }
+}
+
+test "a character stands for itself in a value, unless it's special and isn't escaped" {
+  for byte in 0..128 {
+    c = Char(u8(byte))
+    expect arguments(`f=\` + "{c}") == "<{c}>"
+    if c != '\'' { expect arguments("f='{c}'") == "<{c}>" }
+
+    is_plain = (arguments("f=a{c}b") == "<a{c}b>") catch _ { false }
+    expect is_plain == not `:,;[]='\`.bytes.has(u8(byte))
   }
 }
 
@@ -105,4 +116,87 @@ test "any text is read, or refused at a place inside it" (any_text: Text, pieces
   }
 
   for call in calls { expect written(text, call.name.place) == call.name.text }
+}
+
+data DraftArgument { name: Text?, value: Text }
+
+data Draft {
+  name: Text,
+  arguments: List<DraftArgument>,
+  inputs: List<Text>,
+  outputs: List<Text>,
+  has_comma: Bool,
+}
+
+// Writes drafts with a gap after each token, and says what should be read back.
+type Writer { text: Text = "", gap: Text }
+
+fn Writer.token(edit self, token: Str) -> Place {
+  start = @text.size
+  @text.add(token + @gap)
+  Place { start, end: start + token.size }
+}
+
+// Returns the text's characters that are wanted, after one that keeps it from being empty.
+fn only(text: Str, is_wanted: fn(Char) -> Bool) -> Text {
+  "x" + text.char_list().filter(is_wanted).map(c => "{c}").join("")
+}
+
+fn Writer.name(edit self, draft: Str) -> Word {
+  text = only(draft, c => c is 'a'..='z' | 'A'..='Z' | '0'..='9' | '_' | '-' | '.')
+  Word { place: @token(text), text }
+}
+
+fn Writer.labels(edit self, drafts: [Text]) -> List<Word> {
+  drafts.map(draft => {
+    text = only(draft, c => not " \t\n\r\u{c}[],;".contains("{c}"))
+    Word { place: @token("[{@gap}{text}{@gap}]"), text }
+  })
+}
+
+fn Writer.argument(edit self, draft: DraftArgument) -> Argument {
+  start = @text.size
+  name = draft.name.map(each => @name(each))
+  if name is not none { _ = @token("=") }
+
+  // Every character is escaped but the first and the last, which are there to meet the gaps.
+  escaped = draft.value.char_list().map(c => "\\{c}").join("")
+  value = Word { text: "({draft.value})", place: @token("({escaped})") }
+  Argument { name, place: Place { start, end: value.place.end }, value }
+}
+
+fn Writer.call(edit self, draft: Draft, is_first: Bool) -> Call {
+  _ = @token(if is_first { "" } else if draft.has_comma { "," } else { ";" })
+  input_labels = @labels(draft.inputs)
+  name = @name(draft.name)
+
+  var written_arguments = List<Argument>()
+  for at, argument in draft.arguments {
+    _ = @token(if at == 0 { "=" } else { ":" })
+    written_arguments.push(@argument(argument))
+  }
+
+  Call {
+    name,
+    arguments: written_arguments,
+    input_labels,
+    output_labels: @labels(draft.outputs),
+    follows_comma: draft.has_comma and not is_first,
+  }
+}
+
+test "calls are read back as they were written, with their places" (
+  first: Draft,
+  rest: List<Draft>,
+) {
+  var writer = Writer { gap: each("", " ", "\t\r\n\u{c} ") }, calls = List<Call>()
+  for at, draft in [first] + rest { calls.push(writer.call(draft, at == 0)) }
+  expect read_calls(writer.text) == calls
+}
+
+test "a long name, label or value is read whole" {
+  word = "Ab0".repeat(1000)
+  call = read_calls("[{word}]{word}={word}={word}")[0]
+  expect call.name.text == word and texts(call.input_labels) == [word]
+  expect call.arguments[0].name?.text == word and call.arguments[0].value.text == word
 }
