@@ -94,19 +94,6 @@ pub proof fn survives_ordering(nodes: [Node], wired: [Stage], ordered: [Stage]) 
       prove rules.has_peer(wired, :input, PortId { stage: at, port }, input.peer)
     }
   }
-
-  prove every moves: Moves {
-    if order.is_rearranged(wired, ordered, moves) { follows(nodes, ordered, moves) }
-  } by {
-    prove every from: PortId {
-      every to: PortId {
-        rules.has_peer(ordered, :input, to, from)
-          == wiring.belong_together(nodes, moves.undo(from), moves.undo(to))
-      }
-    } by {
-      order.was_the_same_port(wired, ordered, moves, :input, to)
-    }
-  }
 }
 
 pub spec fn is_inside(text: Str, refusal: Refusal) -> Bool {

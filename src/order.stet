@@ -72,7 +72,7 @@ type Mark = unseen | waiting(Size) | placed(Size)
 // The graph library has such a search, but doesn't promise its order, or prove that a cycle is
 // real.
 fn feeders_first(stages: [Stage]) -> Moves {
-  proved require feeders_exist(stages)
+  proved require rules.peers_exist(stages)
   claim never panics
   claim if succeeds {
     result.origin.size == stages.size and puts_feeders_first(stages, result)

@@ -70,12 +70,6 @@ spec fn feeder(stages: [Stage], id: PortId) -> Size? {
   }
 }
 
-spec fn feeders_exist(stages: [Stage]) -> Bool {
-  every id: PortId {
-    if feeder(stages, id) is some(from) { from < stages.size }
-  }
-}
-
 spec fn puts_feeders_first(stages: [Stage], moves: Moves) -> Bool {
   moves.origin.size == stages.size and every id: PortId {
     if feeder(stages, id) is some(from) {
@@ -181,13 +175,7 @@ pub spec fn Moves.undo(self, id: PortId) -> PortId {
   PortId { stage: @origin.get(id.stage) else id.stage, port: id.port }
 }
 
-pub proof fn was_the_same_port(
-  before: [Stage],
-  after: [Stage],
-  moves: Moves,
-  side: Side,
-  id: PortId,
-) {
+proof fn was_the_same_port(before: [Stage], after: [Stage], moves: Moves, side: Side, id: PortId) {
   require is_rearranged(before, after, moves)
 
   spec was = moves.undo(id)

@@ -99,8 +99,6 @@ fn list_open(stages: [Stage], side: Side) -> List<PortId> {
         found.count_of(id) == Int(id.is_before(at, port) and rules.has_peer(stages, side, id, none))
       }
 
-      invariant is_in_plan_order(found) and every id in found { id.is_before(at, port) }
-
       if candidate.peer is none { found.push(PortId { stage: at, port }) }
     }
   }

@@ -50,8 +50,6 @@ pub fn read_calls(text: Str) -> List<Call> {
       is_call_in(text, call) and call.name.place.start < input.offset()
     }
 
-    invariant are_in_text_order(calls)
-
     calls.push(read_call(edit input, follows_comma))
     follows_comma = eat_token(edit input, ",")
     if follows_comma { continue }
@@ -75,10 +73,11 @@ fn read_call(edit input: Scanner, follows_comma: Bool) -> Call {
   name = read_name(edit input) else fail expected(input, "a stage's name")
 
   var arguments = List<Argument>()
-  if input.eat_token("=") {
+  if eat_token(edit input, "=") {
     arguments.push(read_argument(edit input))
-    while input.eat_token(":") {
-      invariant is_reading(input, old input.text)
+    while eat_token(edit input, ":") {
+      // This one keeps the proof quick.
+      invariant is_reading(input, old input.text) and name.place.start < input.offset()
       invariant every argument in arguments { is_argument_in(input.text, argument) }
 
       arguments.push(read_argument(edit input))
@@ -138,7 +137,7 @@ fn read_argument(edit input: Scanner) -> Argument {
 
   // Only the "=" after a word tells an option's name from a value.
   var ahead = copy input, name: Word? = none
-  if read_name(edit ahead) is some(word) and ahead.eat_token("=") {
+  if read_name(edit ahead) is some(word) and eat_token(edit ahead, "=") {
     name = word
     input = ahead
   }
