@@ -78,7 +78,6 @@ pub fn parse(known: Catalog, text: Str, max_ports: Size = default_max_ports) -> 
   }
 
   claim if syntax.read_calls(text) fails mistake { fails refusal and refusal == mistake }
-
   claim terminates
   claim never panics
 

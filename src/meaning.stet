@@ -21,8 +21,7 @@ pub spec fn is_plan_for(known: Catalog, calls: [Call], max_ports: Size, found: P
   }
 }
 
-// The calls do have the mistake that the refusal names, and its places are the ones involved. They
-// also pass each check that comes before that one.
+// The calls do have the mistake that the refusal names, and its places are the ones involved.
 pub spec fn is_refusal_for(
   known: Catalog,
   calls: [Call],
@@ -100,6 +99,7 @@ pub spec fn is_inside(text: Str, refusal: Refusal) -> Bool {
   every place in refusal.places { place.end <= text.size }
 }
 
+// Each place of a refusal is that of a name, a label or an argument, which the reader found.
 pub proof fn blames_what_was_read(
   known: Catalog,
   text: Str,

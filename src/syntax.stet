@@ -116,6 +116,7 @@ fn read_labels(edit input: Scanner) -> List<Word> {
     start = token_start(edit input)
     if not input.eat("[") { return labels }
 
+    // The prover follows the scanner one move at a time.
     prove is_reading(input, old input.text)
     _ = input.skip_to_token()
     prove is_reading(input, old input.text)
@@ -158,7 +159,6 @@ fn read_value(edit input: Scanner) -> Word {
   var text = "", end = start
   loop {
     invariant end <= input.text.size
-    invariant is_reading(input, old input.text)
 
     gap: Text = input.eat_while(spaces)
     at = input.offset()
