@@ -12,10 +12,11 @@
 2. Connected ports have compatible types.
 3. A label that I wrote is honored. Ports with the same label are connected, and a labeled port is never connected to anything else.
 4. Neighbors are joined by the ports that the labels left over, and nothing else is connected.
-5. Every stage that I wrote is in the plan once, after all the stages that feed it.
-6. A label produced twice, or a loop among stages, is refused with the places involved.
+5. Every stage that I wrote is in the plan once, after all the stages that feed it. If my order is already runnable, it's kept.
+6. A label produced twice, or a loop among stages, is refused with the places involved. A chain is never refused for a mistake that it doesn't have.
 7. A stage gets the option values that I wrote, or else their defaults, and never a value that its catalog entry rules out.
 8. A chain string never makes more than `max_ports` ports, whatever counts the catalog allows.
+9. A stage has the ports of its catalog entry, with their names and types.
 
 ## Other rules
 - An empty chain string, an empty chain and a comma at the end are refused. One semicolon at the end is allowed.

@@ -79,26 +79,37 @@ A label that's produced twice is refused, and so is a loop:
          ^^^ ^^^^
 
 ## What's proved
+The proofs start from the names, labels, arguments and commas that were read from the text, so "written" here means "as it was read".
+
 For every plan that `parse` returns:
+- It has each written stage once, after all the stages that feed it. So it has no loop. A written order that's already runnable is kept.
+- Each option has the value that was written for it, or else its default, and that's a value which the option accepts.
+- A stage has the ports of its catalog entry, in order, with their names and types, and as many of each as its count says. Its written labels are on its first ports.
+- Two ports are connected exactly when they have the same label, or have none and are paired across a comma. No label is produced twice.
 - Each port is connected once or listed as open, and never both.
 - Connected ports have compatible types.
-- An output and an input with the same label are connected, a labeled port is connected to nothing else, and no label is produced twice.
-- It has each stage that was read from the text once, after all the stages that feed it. So it has no loop.
-- Each stage has a value for each of its options, and one that the option accepts.
+- The open ports are listed as they're written, and the connections in the order of their inputs.
+- There are at most `max_ports` ports.
 
-Parsing always ends. These are proved of the step that does each job:
-- Each argument becomes the value of the option that it's for, and the other options get their defaults.
-- The only connections besides the labeled ones are those across a comma, and all of those are made.
-- Putting the stages in order changes no connection.
-- Wiring is refused exactly when a label is produced twice, a produced label is consumed twice, or a connection's types don't fit.
+For every refusal, apart from one for syntax:
+- The chain does have the mistake that the reason names. So a chain that can be read, and has none of those mistakes, is accepted.
+- The places are the ones involved. For a repeated label, they're all of its uses on the side at fault. For a loop, they're stages that each feed the next and lead back to the first. Otherwise they're the two ports that don't fit, or the stage, label or arguments at fault.
 
-The ordering's proofs rely on the claims of Stet's `graph` library.
+For any text:
+- Parsing ends, and doesn't panic. Running out of memory isn't covered, so choose a `max_ports` that you can afford.
+- A refusal's places are inside the text, as `explain` requires.
+- Each name that's read is the text at its place. Each label's place runs from a `[` to a `]`, and the label has no space, bracket, comma or semicolon.
+
+A catalog takes an entry exactly when it's consistent and its name is new. Adding an entry or allowing a pair of types changes nothing else.
+
+The proofs rely on Stet's standard library and its `scan` library, parts of which aren't proved themselves.
 
 ## What's only tested
-- Reading the text, quoting, turning a value's text into a number or a flag, and making a stage's ports from its catalog entry.
-- That valid options are accepted, and that a reported loop is a real one.
-- The places and messages of refusals.
-- The order of the open ports, and that stages keep a written order that's runnable.
-- That parsing doesn't panic. Its indexes are checked at run time.
+- The rest of reading the text: which texts are valid, that nothing in one is skipped, the characters of a name, the text of a label or a value, which separator comes before a stage, and exactly where an argument or a syntax mistake is.
+- Quoting, and which texts spell a number.
+- That a positional value after a named one is always refused, and which mistake is reported if there are several.
+- The messages, which flaw a `BadStage` names, and what `explain` draws. It checks at run time that the places are inside the text that it's given.
+- A stage's `integer`, `number`, `flag` and `text`.
+- Time and memory.
 
-The tests compare the package with a plain model on generated chains, and parse chains of 100,000 stages.
+The tests compare the package with a plain model on generated chains, and the reader with a state machine on short texts. They also read back generated calls, and parse chains of 100,000 stages.
