@@ -9,7 +9,7 @@ import ./stage { Port, PortId, Stage }
 
 // Returns the stages with each after all that feed it, and their peers renumbered to match.
 pub fn runnable(stages: [Stage]) -> List<Stage> {
-  proved require rules.is_wired(stages)
+  proved require rules.is_wired(stages) and rules.peers_exist(stages)
   claim never panics
   claim if succeeds { rules.is_runnable(result) and rules.is_wired(result) }
   claim if succeeds {
@@ -26,7 +26,6 @@ pub fn runnable(stages: [Stage]) -> List<Stage> {
   claim if rules.is_runnable(stages) { succeeds and is_in_same_order(stages, result) }
   claim if fails refusal { blames_a_loop(stages, refusal) }
 
-  proof rules.paired_peers_exist(stages)
   moves = feeders_first(stages)
   rearranged = rearrange(stages, moves)
   proof feeders_end_up_first(stages, rearranged, moves)

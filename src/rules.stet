@@ -40,23 +40,6 @@ pub spec fn peers_exist(stages: [Stage]) -> Bool {
   }
 }
 
-pub proof fn paired_peers_exist(stages: [Stage]) {
-  require is_paired(stages)
-  claim peers_exist(stages)
-
-  prove every at, each in stages {
-    every port, input in each.inputs {
-      has_peer(stages, :input, PortId { stage: at, port }, input.peer)
-    }
-  }
-
-  prove every at, each in stages {
-    every port, output in each.outputs {
-      has_peer(stages, :output, PortId { stage: at, port }, output.peer)
-    }
-  }
-}
-
 pub spec fn honors_labels(stages: [Stage]) -> Bool {
   every from: PortId {
     every to: PortId { honors_label(stages, from, to) }

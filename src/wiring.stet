@@ -14,6 +14,7 @@ pub fn wire(nodes: [Node]) -> List<Stage> {
   claim if fails refusal { blames_a_label(nodes, refusal) }
   claim if succeeds { is_wiring_of(nodes, result) }
   claim if succeeds { rules.is_paired(result) }
+  claim if succeeds { rules.peers_exist(result) }
   claim if succeeds { rules.honors_labels(result) }
   claim if succeeds { rules.produces_labels_once(result) }
 
@@ -133,12 +134,11 @@ fn implied_peer(nodes: [Node], side: Side, id: PortId) -> PortId? {
 
 // Fails at the first connection whose output can't feed its input.
 pub fn check_types(catalog: Catalog, stages: [Stage]) {
-  proved require rules.is_paired(stages)
+  proved require rules.peers_exist(stages)
   claim never panics
   claim succeeds == rules.has_compatible_types(catalog, stages)
   claim if fails refusal { blames_a_connection(catalog, stages, refusal) }
 
-  proof rules.paired_peers_exist(stages)
   for each in stages {
     for input in each.inputs {
       from = input.peer else continue
