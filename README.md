@@ -112,4 +112,4 @@ The proofs rely on Stet's standard library and its `scan` library, parts of whic
 - A stage's `integer`, `number`, `flag` and `text`.
 - Time and memory.
 
-The tests compare the package with a plain model on generated chains, and the reader with a state machine on short texts. They also read back generated calls, and parse chains of 100,000 stages.
+The tests compare the package with a plain model on generated chains, and the reader with a state machine on short texts. They also read back generated calls, and parse chains of 100,000 stages. A script runs and proves the example above from a separate project.
