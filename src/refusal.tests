@@ -24,6 +24,12 @@ expect explained("[写真]blur,\n\techo")
 expect explained("[\u{1b}c]camera")
   == ["camera has 0 inputs, so there's no port for [ c]", "  [ c]camera", "  ^^^^"]
 
+test "the carets line up after an emoji that's made of several characters" {
+  emoji = each("❤\u{fe0f}", "👍🏽", "👨\u{200d}👩\u{200d}👧", "🇩🇪")
+  expect explained("[{emoji}]blur,echo")[2] == "      ^^^^ ^^^^"
+  expect explained("[{emoji}]camera")[2] == "  ^^^^"
+}
+
 test "a refusal prints with its offsets" {
   expect chains.parse(sample.studio(), "split[a][a]") fails refusal
     and "{refusal}" == "[a] is produced more than once (at offsets 5, 8)"
