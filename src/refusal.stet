@@ -41,21 +41,23 @@ pub fn Refusal.explain(self, text: Str) -> Text {
     for at in place.start..max(place.end, place.start + 1) { is_blamed[at] = true }
   }
 
-  var carets = ""
-  for (at, c) in unicode.char_indices(text) {
-    carets.add((if is_blamed[at] { "^" } else { " " }).repeat(unicode.char_width(printable(c))))
+  var carets = "", start = 0
+  for grapheme in unicode.graphemes(text) {
+    end = start + grapheme.size
+    mark = if is_blamed[start..end].has(true) { "^" } else { " " }
+    carets.add(mark.repeat(unicode.display_width(one_line(grapheme))))
+    start = end
   }
 
   if is_blamed[text.size] { carets.add("^") }
   "{one_line(@message)}\n  {one_line(text)}\n  {carets.trim_end()}"
 }
 
-fn printable(c: Char) -> Char {
-  if c.is_unsafe_to_print() { ' ' } else { c }
-}
-
 fn one_line(text: Str) -> Text {
   var line = ""
-  for c in text.chars { line.push_char(printable(c)) }
+  for c in text.chars {
+    line.push_char(if c.is_unsafe_to_print() { ' ' } else { c })
+  }
+
   line
 }
