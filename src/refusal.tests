@@ -30,6 +30,16 @@ test "the carets line up after an emoji that's made of several characters" {
   expect explained("[{emoji}]camera")[2] == "  ^^^^"
 }
 
+test "a mistake that takes no room is shown as a space, with a caret" {
+  unseen = each("\u{feff}", "\u{200b}", "\u{2060}")
+  expect explained("{unseen}blur") == ["expected a stage's name", "   blur", "  ^"]
+  expect explained("blur={unseen},blur")[1..] == ["  blur= ,blur", "       ^"]
+}
+
+// An accent has no column of its own, unless there's nothing for it to go on.
+expect explained("blur\u{301}")[1..] == ["  blur\u{301}", "     ^"]
+expect explained("\u{301}blur")[1..] == ["   blur", "  ^"]
+
 test "a refusal prints with its offsets" {
   expect chains.parse(sample.studio(), "split[a][a]") fails refusal
     and "{refusal}" == "[a] is produced more than once (at offsets 5, 8)"
