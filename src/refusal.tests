@@ -1,3 +1,4 @@
+import unicode
 import /chains
 import ./sample
 
@@ -69,4 +70,60 @@ test "whatever is refused can be explained" (pieces: List<Piece>) {
   text = each("", "blur", "[a]mix=") + pieces.map(piece => choices[piece]).join("")
   lines = explained(text)
   expect lines.is_empty() or (lines.size == 3 and lines[2].has('^'))
+}
+
+// Blames the middle one of three parts of a text, which is found again by the brackets around it.
+fn expect_underlined(before: Str, blamed: Str, after: Str) {
+  start = before.size + 1
+  place = Place { start, end: start + blamed.size }
+  drawn =
+    Refusal { reason: :syntax, message: "", places: [place] }.explain("{before}<{blamed}>{after}")
+
+  [_, line, carets] = drawn.lines() else panic("there are three lines")
+  expect not line.char_list().any(c => c.is_unsafe_to_print())
+
+  // There's a caret under all that's blamed. An accent is drawn on a bracket, so that may have one.
+  left = unicode.display_width(line.cut('<').0)
+  right = unicode.display_width(line.cut('>').0)
+  first = carets.find('^') else panic("nothing is underlined in {drawn}")
+  expect left <= first <= left + 1 and right <= carets.size <= right + 1
+  expect carets[first..] == "^".repeat(carets.size - first)
+}
+
+test "any character that's blamed is underlined" {
+  set_time_limit(120s)
+  for code in 0..=0x10_ffff {
+    if Char.of(u32(code)) is some(c) and c is not '<' | '>' { expect_underlined("", "{c}", "") }
+  }
+}
+
+type Part = Int where 0 <= it < 12
+
+// Random text rarely has the characters that join, or that aren't one column wide.
+fn odd_text(parts: [Part]) -> Text {
+  choices = [
+    "a",
+    "写",
+    "❤",
+    "👩",
+    "🏽",
+    "🇩",
+    "\u{fe0f}",
+    "\u{200d}",
+    "\u{200b}",
+    "\u{301}",
+    "\r",
+    "\n",
+  ]
+
+  parts.map(part => choices[part]).join("")
+}
+
+test "the carets are under what's blamed, whatever is around it" (
+  before: List<Part>,
+  first: Part,
+  rest: List<Part>,
+  after: List<Part>,
+) {
+  expect_underlined(odd_text(before), odd_text([first] + rest), odd_text(after))
 }
