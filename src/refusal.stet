@@ -31,7 +31,8 @@ pub Refusal is Shown {
 }
 
 // Returns three lines for a terminal: the message, the chain string that was refused, and carets
-// under the places involved. Line breaks and other control characters are shown as spaces.
+// under the places involved. Line breaks and other control characters are shown as spaces, and so
+// is anything in the chain string that would take no room.
 pub fn Refusal.explain(self, text: Str) -> Text {
   require @places.all(place => place.end <= text.size)
 
@@ -41,16 +42,24 @@ pub fn Refusal.explain(self, text: Str) -> Text {
     for at in place.start..max(place.end, place.start + 1) { is_blamed[at] = true }
   }
 
-  var carets = "", start = 0
+  var line = "", carets = "", start = 0
   for grapheme in unicode.graphemes(text) {
     end = start + grapheme.size
+    shown = visible(grapheme)
     mark = if is_blamed[start..end].has(true) { "^" } else { " " }
-    carets.add(mark.repeat(unicode.display_width(one_line(grapheme))))
+    line.add(shown)
+    carets.add(mark.repeat(unicode.display_width(shown)))
     start = end
   }
 
   if is_blamed[text.size] { carets.add("^") }
-  "{one_line(@message)}\n  {one_line(text)}\n  {carets.trim_end()}"
+  "{one_line(@message)}\n  {line}\n  {carets.trim_end()}"
+}
+
+// A grapheme needs at least one column, or no caret could go under it.
+fn visible(grapheme: Str) -> Text {
+  shown = one_line(grapheme)
+  if unicode.display_width(shown) == 0 { " " } else { shown }
 }
 
 fn one_line(text: Str) -> Text {
