@@ -1,6 +1,6 @@
 #!/bin/sh
-# Runs and proves README.md's example in a project of its own. An importer proves each of our
-# `proved require` lines again, and that can fail even though it passes here.
+# Uses the package from a project of its own. An importer proves each of our `proved require` lines
+# again, and each claim that it relies on, and that can fail even though it passes here.
 set -eu
 
 package=$PWD
@@ -12,6 +12,8 @@ stet new user tool empty
 cd user
 stet add "$package" local/chains
 rm -f src/main.tests
+
+# README.md's example runs, and is proved.
 awk '/^```/ { is_code = ($0 == "```stet"); next } is_code' "$package/README.md" > src/main.stet
 
 stet run src/main.stet > "$work/printed"
@@ -24,6 +26,26 @@ run blur
 run mix
   on output 1 of split
   on output 0 of blur
+END
+
+stet prove --thorough
+
+# A caller can build its own proofs on the package's.
+cat > src/main.stet <<'END'
+import local/chains { Catalog, Place }
+
+pub fn blamed(known: Catalog, text: Str) -> List<Place> {
+  claim result.all(place => place.end <= text.size)
+
+  _ = chains.parse(known, text) catch refusal {
+    proof chains.refusals_are_inside_the_text(known, text, chains.default_max_ports)
+    return refusal.places
+  }
+
+  []
+}
+
+fn main() {}
 END
 
 stet prove --thorough
