@@ -30,9 +30,29 @@ END
 
 stet prove --thorough
 
-# A caller can build its own proofs on the package's.
+# A caller can prove what it's promised about a plan and a refusal, for its own code.
 cat > src/main.stet <<'END'
-import local/chains { Catalog, Place }
+import local/chains { Catalog, Place, Plan }
+
+pub fn planned(known: Catalog, text: Str) -> Plan? {
+  claim if result is some(plan) {
+    every link in plan.connections {
+      link.from.stage < link.to.stage
+        and plan.output(link.from).peer == link.to
+        and known.is_compatible(plan.output(link.from).type, plan.input(link.to).type)
+    }
+  }
+
+  chains.parse(known, text) catch _ { none }
+}
+
+pub fn open_ports(known: Catalog, text: Str) -> List<Text> {
+  claim never panics
+
+  plan = chains.parse(known, text) catch _ { return [] }
+  plan.open_inputs.map(id => plan.input(id).name)
+    + plan.open_outputs.map(id => plan.output(id).name)
+}
 
 pub fn blamed(known: Catalog, text: Str) -> List<Place> {
   claim result.all(place => place.end <= text.size)
