@@ -95,6 +95,8 @@ pub fn quote(value: Str) -> Text { syntax.quote(value) }
 
 // Whatever parse refuses can be given to `explain`, which requires this.
 pub proof fn refusals_are_inside_the_text(known: Catalog, text: Str, max_ports: Size) {
+  // Every real text meets this. An importer's proof needs it, though this package's doesn't.
+  require text.size <= Size.max_items()
   claim if parse(known, text, max_ports) fails refusal { meaning.is_inside(text, refusal) }
 
   if parse(known, text, max_ports) fails refusal and syntax.read_calls(text) returns calls {
