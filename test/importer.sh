@@ -13,8 +13,11 @@ cd user
 stet add "$package" local/chains
 rm -f src/main.tests
 
-# README.md's example runs, and is proved.
+# README.md's example has no warnings, runs, and is proved.
 awk '/^```/ { is_code = ($0 == "```stet"); next } is_code' "$package/README.md" > src/main.stet
+
+stet check > "$work/checked" 2>&1
+if grep warning: "$work/checked"; then exit 1; fi
 
 stet run src/main.stet > "$work/printed"
 diff - "$work/printed" <<'END'
