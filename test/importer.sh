@@ -33,9 +33,21 @@ END
 
 stet prove --thorough
 
-# A caller can prove what it's promised about a plan and a refusal, for its own code.
+# A caller can prove what it's promised about a plan and a refusal, for its own code. Calling the
+# package doesn't leave it with a guard that it can't prove.
 cat > src/main.stet <<'END'
-import local/chains { Catalog, Place, Plan }
+must only panic explicitly
+
+import local/chains { Catalog, Place, Plan, StageSpec }
+
+pub fn describe(take entry: StageSpec, words: Str) -> Text {
+  var known = Catalog.new()
+  known.add(entry)
+  known.allow("mask", "image")
+  text = "title={chains.quote(words)}"
+  plan = chains.parse(known, text) catch refusal { return refusal.explain(text) }
+  plan.stages.map(stage => "{stage.text("words") else ""}").join(" ")
+}
 
 pub fn planned(known: Catalog, text: Str) -> Plan? {
   claim if result is some(plan) {
