@@ -93,7 +93,7 @@ pub fn parse(known: Catalog, text: Str, max_ports: Size = default_max_ports) -> 
 // it's read back as that one value, and can't add options, labels or stages.
 pub fn quote(value: Str) -> Text { syntax.quote(value) }
 
-// Whatever parse refuses can be given to `explain`, which requires this.
+// Whatever parse refuses can be given to `explain`, which panics at a place outside the text.
 pub proof fn refusals_are_inside_the_text(known: Catalog, text: Str, max_ports: Size) {
   // Every real text meets this. An importer's proof needs it, though this package's doesn't.
   require text.size <= Size.max_items()

@@ -32,13 +32,14 @@ pub Refusal is Shown {
 
 // Returns three lines for a terminal: the message, the chain string that was refused, and carets
 // under the places involved. Line breaks and other control characters are shown as spaces, and so
-// is anything in the chain string that would take no room.
+// is anything in the chain string that would take no room. It panics if a place isn't inside the
+// text, which can't happen if that's the text that was refused.
 pub fn Refusal.explain(self, text: Str) -> Text {
-  require @places.all(place => place.end <= text.size)
-
   // The extra item is for a mistake at the very end.
   var is_blamed = List.filled(text.size + 1, false)
   for place in @places {
+    // This isn't a `require`, since an importer would be asked to prove that, and can't.
+    if place.end > text.size { panic("explain needs the text that was refused") }
     for at in place.start..max(place.end, place.start + 1) { is_blamed[at] = true }
   }
 

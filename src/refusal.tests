@@ -1,3 +1,5 @@
+import sim
+import tasks
 import unicode
 import /chains
 import ./sample
@@ -40,6 +42,12 @@ test "a mistake that takes no room is shown as a space, with a caret" {
 // An accent has no column of its own, unless there's nothing for it to go on.
 expect explained("blur\u{301}")[1..] == ["  blur\u{301}", "     ^"]
 expect explained("\u{301}blur")[1..] == ["   blur", "  ^"]
+
+test "a place that's outside the text is the caller's mistake" {
+  refusal = Refusal { reason: :syntax, message: "", places: [Place { start: 2, end: 5 }] }
+  sim.allow_panics(1)
+  expect tasks.isolated(() => refusal.explain("blur")) fails _
+}
 
 test "a refusal prints with its offsets" {
   expect chains.parse(sample.studio(), "split[a][a]") fails refusal
