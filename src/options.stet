@@ -71,6 +71,7 @@ pub fn bind(stage: Word, options: [OptionSpec], arguments: [Argument]) -> List<S
 
   var given = List<Argument?>.filled(options.size, none)
   for position, argument in arguments {
+    invariant has_names_last(arguments[..position])
     invariant every done in 0..position {
       target(options, arguments[done], done) is some(at)
         and at < given.size
@@ -165,6 +166,7 @@ fn setting(stage: Word, option: OptionSpec, given: Argument?) -> Setting {
 // There's a setting for each option, which is what was written for it, or else its default.
 pub spec fn are_bound(options: [OptionSpec], arguments: [Argument], settings: [Setting]) -> Bool {
   settings.size == options.size
+    and has_names_last(arguments)
     // No argument is dropped or overridden.
     and (every position, argument in arguments {
       target(options, argument, position) is some(index)
@@ -174,6 +176,13 @@ pub spec fn are_bound(options: [OptionSpec], arguments: [Argument], settings: [S
     and every index, option in options {
       is_given(options, arguments, index) or is_set_from(settings[index], option, none)
     }
+}
+
+// No value without a name comes anywhere after one that has a name.
+spec fn has_names_last(arguments: [Argument]) -> Bool {
+  every later, argument in arguments {
+    argument.name is not none or every earlier in 0..later { arguments[earlier].name is none }
+  }
 }
 
 // The call has the mistake that the reason names, at the refusal's places.

@@ -54,6 +54,7 @@ expect blame("scale=8:size=3") == (:unknown_option, "size")
 expect blame("scale=8:width=8") == (:option_given_twice, "8 width=8")
 expect blame("scale=8:fast=1:note=x:fast=0") == (:option_given_twice, "fast=1 fast=0")
 expect blame("scale=width=8:2") == (:positional_after_named, "2")
+expect blame("scale=8:note=x:1") == (:positional_after_named, "1")
 expect blame("scale=8:1:0:wrap:x:extra") == (:too_many_options, "extra")
 
 test "a whole number has to be whole and in range" {
