@@ -6,6 +6,9 @@
 - **May two inputs have the same label?** Only if no stage produces it. Both are then listed as open, and the caller feeds both. If a stage produces it, its output would be connected twice, so that's refused.
 - **When are two types compatible?** When they have the same name, or the catalog allows the output's type to feed the input's.
 - **How many ports may a chain string ask for?** The spec sets no limit, but without one `split=2147483647` uses up the caller's memory. We refuse more than `max_ports` in all, which is 1,000,000 unless the caller says otherwise.
+- **Should stages and their options count toward a limit too?** They don't. Memory grows with the number of stages times their options, so the caller has to limit the text's length. The alternative is a second limit, on settings.
+- **May a catalog have an option that accepts nothing,** such as `:integer(5, 1)` or `:choice([])`? It may, if the option has no default, and every use of that stage is then refused. The alternative is for `Catalog.add` to refuse it, with a new `Flaw`.
+- **May a label have invisible or control characters?** It may, since only ASCII's spaces are ruled out. So a stray zero-width or no-break space in one of two labels leaves both ports open, with no refusal. The alternative is to refuse them.
 
 ## Rules that must always hold
 1. Each port is connected once or listed as open, and never both.
@@ -25,5 +28,6 @@
 - Names, labels and choices are compared byte for byte, so `[a]` and `[A]` differ.
 - Only one mistake is reported. The syntax is checked first, then each stage in turn, then labels, types and loops.
 - A chain with too many ports is refused at the name of the first stage that goes over the limit.
-- A repeated label is refused at all of its places. A loop is refused at its stages' names, as the data flows, from the one that's written first. If there are several loops, one is reported.
+- A label that's produced twice is refused at all the outputs that have it, and one that would feed two inputs at all those inputs. A loop is refused at its stages' names, as the data flows, from the one that's written first. If there are several loops, one is reported.
+- `explain` shows a control character, or anything that would take no room, as a space, so that every place gets a caret. It counts a joined emoji as two columns.
 - `Catalog.allow` works in one direction, and two allowed steps don't add up to a third.

@@ -45,10 +45,10 @@ demo/main.stet goes on to run the plan. Build it with `stet build demo/main.stet
 
 | To | Use |
 |-|-|
-| Register a stage | `catalog.add(StageSpec { … })`, which fails with a `BadStage` if the entry is inconsistent |
+| Register a stage | `catalog.add(StageSpec { … })`, which fails with a `BadStage` if the stage's name is taken, a name can't be spelled, two options share a name, an option doesn't accept its default, or a `count_option` isn't valid |
 | Say what an option accepts | `:integer(low, high)`, `:number(low, high)`, `:flag`, `:choice(words)` or `:text`. An option with no `default` is required |
-| Let an option count ports | `count_option` on a `PortSpec`. That option needs an upper bound |
-| Limit a plan's size | `chains.parse(catalog, text, max_ports: 1000)`, which counts the ports of all the stages together. The default is 1,000,000, which can take about 300 MB, so lower it if the text comes from strangers |
+| Let an option count ports | `count_option` on a `PortSpec`. That has to be an integer option whose range is within 0 to 2^56 |
+| Limit a plan's size | `chains.parse(catalog, text, max_ports: 1000)`, which counts the ports of all the stages together. The default is 1,000,000 |
 | Let one type feed another | `catalog.allow("mask", "image")`. Otherwise only equal types fit |
 | Read the plan | `stages`, `connections`, `open_inputs` and `open_outputs`. `plan.input(id)` and `plan.output(id)` return a port, with its `type`, `label` and `peer` |
 | Read an option | `stage.integer(name)`, `number`, `flag`, `text` or `value` |
@@ -56,6 +56,10 @@ demo/main.stet goes on to run the plan. Build it with `stet build demo/main.stet
 | Put outside text in a chain string | `"title={chains.quote(words)}"` |
 
 The open ports are listed in the order that they're written. The stages keep their written order if it's already runnable.
+
+If the text comes from strangers:
+- Lower `max_ports`, and limit the text's length too. A million ports take 300 MB or more. Each stage also gets its own copy of every option, which `max_ports` doesn't count, so a megabyte of text can take several gigabytes if the stages have 40 options.
+- Show a refusal with `explain`, which blanks control characters. A label, a text value and a refusal's `message` keep any that were written.
 
 ## The syntax
 | Write | To |
@@ -83,9 +87,9 @@ The proofs start from the names, labels, arguments and commas that were read fro
 
 For every plan that `parse` returns:
 - It has each written stage once, after all the stages that feed it. So it has no loop. A written order that's already runnable is kept.
-- Each option has the value that was written for it, or else its default, and that's a value which the option accepts.
+- Each option has the value that was written for it, or else its default, and that's a value which the option accepts. No positional value comes after a named one.
 - A stage has the ports of its catalog entry, in order, with their names and types, and as many of each as its count says. Its written labels are on its first ports.
-- Two ports are connected exactly when they have the same label, or have none and are paired across a comma. No label is produced twice.
+- An output and an input are connected exactly when they have the same label, or have none and are paired across a comma. No label is produced twice.
 - Each port is connected once or listed as open, and never both.
 - Connected ports have compatible types.
 - The open ports are listed as they're written, and the connections in the order of their inputs.
@@ -97,19 +101,21 @@ For every refusal, apart from one for syntax:
 
 For any text:
 - Parsing ends, and doesn't panic. Running out of memory isn't covered, so choose a `max_ports` that you can afford.
-- A refusal's places are inside the text, as `explain` requires.
+- A refusal's places are inside the text, as `explain` needs them to be.
 - Each name that's read is the text at its place. Each label's place runs from a `[` to a `]`, and the label has no space, bracket, comma or semicolon.
 
-A catalog takes an entry exactly when it's consistent and its name is new. Adding an entry or allowing a pair of types changes nothing else.
+A catalog takes an entry exactly when it has none of the flaws listed under "Register a stage". Adding an entry or allowing a pair of types changes nothing else.
 
 The proofs rely on Stet's standard library and its `scan` library, parts of which aren't proved themselves.
+
+Your own function can call `parse` under `claim never panics`, or under `must only panic explicitly`. The prover doesn't accept that call under `must not panic`.
 
 ## What's only tested
 - The rest of reading the text: which texts are valid, that nothing in one is skipped, the characters of a name, the text of a label or a value, which separator comes before a stage, and exactly where an argument or a syntax mistake is.
 - Quoting, and which texts spell a number.
-- That a positional value after a named one is always refused, and which mistake is reported if there are several.
-- The messages, which flaw a `BadStage` names, and what `explain` draws. It checks at run time that the places are inside the text that it's given.
-- A stage's `integer`, `number`, `flag` and `text`.
+- Which mistake is reported if there are several.
+- The messages, which flaw a `BadStage` names, and what `explain` draws. It checks on every call that the places are inside the text that it's given, and panics if they aren't.
+- A stage's `integer`, `number`, `flag` and `text`, and that `plan.input` and `plan.output` return the port that has the id.
 - Time and memory.
 
-The tests compare the package with a plain model on generated chains, and the reader with a state machine on short texts. They also read back generated calls, and parse chains of 100,000 stages. A script runs and proves the example above from a separate project.
+The tests compare the package with a plain model on generated chains, and the reader with a state machine on short texts. They also read back generated calls, underline every Unicode character, and parse chains of 100,000 stages. From a separate project, a script runs the example above, and proves a caller's own claims about plans and refusals.

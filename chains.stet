@@ -40,7 +40,7 @@ pub type Refusal = refusal.Refusal
 pub type Reason = refusal.Reason
 pub type Place = refusal.Place
 
-// With short names and types, this many ports take about 300 MB while they're parsed.
+// This many ports take 300 MB or more while they're parsed, apart from their stages' settings.
 pub const default_max_ports = 1_000_000
 
 // Parses a chain string against the stages that are known, or fails at the first mistake it finds.
