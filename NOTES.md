@@ -1,14 +1,7 @@
 # Notes
 
 ## Open questions about the spec
-- **Is a port whose label has no partner one of "the remaining ones"?** We say no. In `blur[out],blur`, the first output stays open under the name `out`, and the second stage's input is open too.
-- **Which remaining ports are joined?** We pair them by position, and refuse a pair whose types don't fit. We don't search for a port of a better type, since a change to the catalog could then rewire a chain silently.
-- **May two inputs have the same label?** Only if no stage produces it. Both are then listed as open, and the caller feeds both. If a stage produces it, its output would be connected twice, so that's refused.
-- **When are two types compatible?** When they have the same name, or the catalog allows the output's type to feed the input's.
-- **How many ports may a chain string ask for?** The spec sets no limit, but without one `split=2147483647` uses up the caller's memory. We refuse more than `max_ports` in all, which is 1,000,000 unless the caller says otherwise.
-- **Should stages and their options count toward a limit too?** They don't. Memory grows with the number of stages times their options, so the caller has to limit the text's length. The alternative is a second limit, on settings.
-- **May a catalog have an option that accepts nothing,** such as `:integer(5, 1)` or `:choice([])`? It may, if the option has no default, and every use of that stage is then refused. The alternative is for `Catalog.add` to refuse it, with a new `Flaw`.
-- **May a label have invisible or control characters?** It may, since only ASCII's spaces are ruled out. So a stray zero-width or no-break space in one of two labels leaves both ports open, with no refusal. The alternative is to refuse them.
+- **Should an unlabeled port prefer a required entry to an optional one?** It doesn't, since it takes the first free entry and no other pairing is searched for. So with the inputs `logo` (optional) and `in` (required), in that order, `blur` takes `logo` and is refused for leaving `in` unused. A caller avoids that by declaring its required entries first.
 
 ## Rules that must always hold
 1. Each port is connected once or listed as open, and never both.
@@ -20,14 +13,40 @@
 7. A stage gets the option values that I wrote, or else their defaults, and never a value that its catalog entry rules out.
 8. A chain string never makes more than `max_ports` ports, whatever counts the catalog allows.
 9. A stage has the ports of its catalog entry, with their names and types.
+10. On a declared side, every open port is attached to exactly one entry of a compatible type, and a labeled one to the entry that it names.
+11. Every required entry is used, and no output or single-use input is used twice.
+12. Declaring never changes a plan's stages, order or connections, and never gets a chain refused for a mistake that it doesn't have.
 
 ## Other rules
+- A port whose label has no partner isn't one of "the remaining ones". In `blur[out],blur`, the first output stays open under the name `out`, and the second stage's input is open too.
+- The remaining ports are paired by position, and a pair whose types don't fit is refused. No port of a better type is searched for, since a change to the catalog could then rewire a chain silently.
+- Two inputs may have the same label only if no stage produces it. Both are then listed as open, and the caller feeds both.
+- Two types are compatible when they have the same name, or the catalog allows the output's type to feed the input's.
+- A chain with more than `max_ports` ports in all is refused. That's 1,000,000 unless the caller says otherwise. Declared entries don't count toward it.
+- There's no limit on stages or their settings, so the caller has to limit the text's length.
+- An option with no default may accept nothing, as `:integer(5, 1)` and `:choice([])` do. Every use of its stage is then refused.
+- A label may hold invisible or control characters, since only ASCII's spaces are ruled out. A stray one is a typo like any other: it's refused on a declared side, and leaves the port open on an undeclared one.
 - An empty chain string, an empty chain and a comma at the end are refused. One semicolon at the end is allowed.
 - A comma that has no ports to join isn't a mistake, as in `split[a][b],[b][a]mix`.
 - These are refused: an option that's given twice, a positional value after a named one, and more labels than a stage has ports.
 - Names, labels and choices are compared byte for byte, so `[a]` and `[A]` differ.
-- Only one mistake is reported. The syntax is checked first, then each stage in turn, then labels, types and loops.
+- Only one mistake is reported. The syntax is checked first, then each stage in turn, then labels, types and loops, and last the declared entries.
 - A chain with too many ports is refused at the name of the first stage that goes over the limit.
 - A label that's produced twice is refused at all the outputs that have it, and one that would feed two inputs at all those inputs. A loop is refused at its stages' names, as the data flows, from the one that's written first. If there are several loops, one is reported.
 - `explain` shows a control character, or anything that would take no room, as a space, so that every place gets a caret. It counts a joined emoji as two columns.
 - `Catalog.allow` works in one direction, and two allowed steps don't add up to a third.
+
+### Declared inputs and outputs
+- The caller may declare an ordered list of inputs, of outputs, or both. A side with no list isn't attached, and an empty list allows no open port on its side.
+- An entry is required unless it's marked optional. An input may be marked single-use. An output always is, so marking one changes nothing.
+- An entry's name that no label could spell, or that appears twice, even across the lists, is the caller's mistake. It's reported by name before any chain string is read. If there are several, it's the first, inputs before outputs.
+- A labeled open port goes to the entry of its name. Then each unlabeled one, in written order, takes the first free entry of exactly its type. Then each that's left takes the first free entry that's compatible, in the direction that the data flows. An entry is free if no label names it and no port has taken it.
+- An attached port is still listed as open. An entry's ports are listed in written order, and the unused entries of each side in declared order.
+- The first of these that applies is reported:
+  1. A stage's output has a declared input's name, or a stage's input has a declared output's. That port needn't be open, and its own side needn't be declared.
+  2. A labeled port's type isn't compatible with its entry's.
+  3. Several labels name one single-use input.
+  4. An open port on a declared side has no entry.
+  5. A required entry has no port.
+- For 1 to 4, the places are those of all the ports with that mistake, in text order, inputs first on a tie, each place once. The message names the first one's label, or else its stage. For 2 it gives both types, and for 4 the first ten names that are declared on its side.
+- For 5, the place is the empty one at the text's end, and the message names the first such entry, inputs before outputs.
