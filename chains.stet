@@ -6,6 +6,7 @@
 pub module
 
 import ./src/catalog
+import ./src/declaration
 import ./src/meaning
 import ./src/node
 import ./src/options
@@ -24,6 +25,12 @@ pub type OptionSpec = options.OptionSpec
 pub type Accepts = options.Accepts
 pub type BadStage = catalog.BadStage
 pub type Flaw = catalog.Flaw
+
+// What the caller supplies and takes.
+pub type Declaration = declaration.Declaration
+pub type Entry = declaration.Entry
+pub type BadEntry = declaration.BadEntry
+pub type EntryFlaw = declaration.EntryFlaw
 
 // What a chain string becomes.
 pub type Plan = plan.Plan

@@ -34,6 +34,11 @@ pub fn is_name(text: Str) -> Bool {
   not text.is_empty() and text.bytes.all(c => name_bytes.has(c))
 }
 
+// Returns whether a chain string can spell this as a label.
+pub fn is_label(text: Str) -> Bool {
+  not text.is_empty() and not text.bytes.any(c => label_ends.has(c))
+}
+
 // Returns the calls of all the chains, in the order that they're written.
 pub fn read_calls(text: Str) -> List<Call> {
   claim if succeeds {

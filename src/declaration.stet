@@ -1,0 +1,56 @@
+// What the caller supplies to a chain, and what it takes from it.
+import ./node { Side }
+import ./syntax
+
+// One of the caller's inputs or outputs. A single-use input, such as a pipe, can feed only one
+// port. An output never has more than one, so marking it changes nothing.
+pub data Entry { name: Text, type: Text, is_optional: Bool = false, is_single_use: Bool = false }
+
+pub type EntryFlaw = bad_name | repeated_name
+
+// Why some entries couldn't be declared. It's the caller's mistake, and not a chain string's.
+pub data BadEntry { name: Text, flaw: EntryFlaw }
+
+pub BadEntry is Shown {
+  fn text(self) -> Text {
+    why = match @flaw {
+      :bad_name => "a label can't spell its name"
+      :repeated_name => "another input or output has that name"
+    }
+
+    "can't declare '{@name}': {why}"
+  }
+}
+
+// The entries of one side by their names, in the order that they were declared.
+pub type Entries = Map<Text, Entry>
+
+pub type Declaration { inputs: Entries?, outputs: Entries? }
+
+// A side with no list isn't declared, and may have any open ports. An empty list allows none.
+pub fn Declaration.new(inputs: [Entry]? = none, outputs: [Entry]? = none) -> Declaration
+    fails BadEntry {
+  var names = Set<Text>()
+  if inputs is some(entries) { add_names(edit names, entries) }
+  if outputs is some(entries) { add_names(edit names, entries) }
+  Declaration { inputs: inputs.map(by_name), outputs: outputs.map(by_name) }
+}
+
+// Returns none if this side isn't declared.
+pub fn Declaration.entries(self, side: Side) -> read Entries? {
+  if side is :input { @inputs } else { @outputs }
+}
+
+pub fn Declaration.get(self, side: Side, name: Str) -> read Entry? {
+  (try @entries(side)).get(name)
+}
+
+fn add_names(edit names: Set<Text>, entries: [Entry]) {
+  for entry in entries {
+    if not syntax.is_label(entry.name) { fail BadEntry { name: entry.name, flaw: :bad_name } }
+    if names.has(entry.name) { fail BadEntry { name: entry.name, flaw: :repeated_name } }
+    names.add(entry.name)
+  }
+}
+
+fn by_name(entries: [Entry]) -> Entries { Map.of(entries, entry => (entry.name, entry)) }
