@@ -5,6 +5,7 @@
 
 pub module
 
+import ./src/attachments
 import ./src/catalog
 import ./src/declaration
 import ./src/meaning
@@ -35,6 +36,7 @@ pub type EntryFlaw = declaration.EntryFlaw
 // What a chain string becomes.
 pub type Plan = plan.Plan
 pub type Connection = plan.Connection
+pub type Attachments = attachments.Attachments
 pub type Stage = stage.Stage
 pub type Port = stage.Port
 pub type PortId = stage.PortId
@@ -52,8 +54,13 @@ pub const default_max_ports = 1_000_000
 
 // Parses a chain string against the stages that are known, or fails at the first mistake it finds.
 // A short text can ask for a great many ports, so max_ports limits those of all its stages
-// together.
-pub fn parse(known: Catalog, text: Str, max_ports: Size = default_max_ports) -> Plan fails Refusal {
+// together. The open ports on each side that's declared are attached to its entries.
+pub fn parse(
+  known: Catalog,
+  text: Str,
+  max_ports: Size = default_max_ports,
+  declared: Declaration = declaration.nothing,
+) -> Plan fails Refusal {
   // Plan's own claims say how its ports are connected. These are the ones that need the catalog.
   claim if succeeds {
     every link in result.connections {
@@ -93,7 +100,7 @@ pub fn parse(known: Catalog, text: Str, max_ports: Size = default_max_ports) -> 
   wiring.check_types(known, stages)
   ordered = order.runnable(stages)
   proof meaning.survives_ordering(nodes, stages, ordered)
-  plan.assemble(ordered)
+  plan.assemble(known, declared, ordered)
 }
 
 // Returns an option's value as it has to be written in a chain string. Whatever the value holds,

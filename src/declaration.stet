@@ -27,6 +27,8 @@ pub type Entries = Map<Text, Entry>
 
 pub type Declaration { inputs: Entries?, outputs: Entries? }
 
+pub const nothing = Declaration { inputs: none, outputs: none }
+
 // A side with no list isn't declared, and may have any open ports. An empty list allows none.
 pub fn Declaration.new(inputs: [Entry]? = none, outputs: [Entry]? = none) -> Declaration
     fails BadEntry {

@@ -1,4 +1,7 @@
 // What a chain string is parsed into.
+import ./attachments { Attachments }
+import ./catalog { Catalog }
+import ./declaration { Declaration }
 import ./node { Side }
 import ./rules
 import ./stage { Port, PortId, Stage }
@@ -8,12 +11,14 @@ pub data Connection { from: PortId, to: PortId }
 
 // The stages are in an order in which they can run, and the connections are in the order of the
 // inputs that they feed. The open ports are in the order that they're written, so a caller can
-// match them with a list of files.
+// match them with a list of files. A port that's attached to a declared entry is still open.
 pub type Plan {
   pub readonly stages: List<Stage>,
   pub readonly connections: List<Connection>,
   pub readonly open_inputs: List<PortId>,
   pub readonly open_outputs: List<PortId>,
+  pub readonly attached_inputs: Attachments,
+  pub readonly attached_outputs: Attachments,
 }
   // Each port is connected once or listed as open, and nothing else is listed.
   claim every id: PortId {
@@ -45,14 +50,18 @@ pub fn Plan.input(self, id: PortId) -> read Port { @stages[id.stage].inputs[id.p
 // Returns the output that has this id. It panics if the id isn't that of an output of this plan.
 pub fn Plan.output(self, id: PortId) -> read Port { @stages[id.stage].outputs[id.port] }
 
-pub fn assemble(take stages: List<Stage>) -> Plan {
+pub fn assemble(catalog: Catalog, declared: Declaration, take stages: List<Stage>) -> Plan {
   proved require rules.is_wired(stages) and rules.is_runnable(stages)
   claim identical(result.stages, old stages)
 
+  open_inputs = list_open(stages, :input)
+  open_outputs = list_open(stages, :output)
   Plan {
     connections: list_connections(stages),
-    open_inputs: list_open(stages, :input),
-    open_outputs: list_open(stages, :output),
+    attached_inputs: attachments.attach(catalog, declared, stages, :input, open_inputs),
+    attached_outputs: attachments.attach(catalog, declared, stages, :output, open_outputs),
+    open_inputs,
+    open_outputs,
     stages,
   }
 }
