@@ -9,6 +9,7 @@ import ./src/attachments
 import ./src/catalog
 import ./src/declaration
 import ./src/meaning
+import ./src/misfits
 import ./src/node
 import ./src/options
 import ./src/order
@@ -100,7 +101,9 @@ pub fn parse(
   wiring.check_types(known, stages)
   ordered = order.runnable(stages)
   proof meaning.survives_ordering(nodes, stages, ordered)
-  plan.assemble(known, declared, ordered)
+  found = plan.assemble(known, declared, ordered)
+  misfits.check(known, declared, found, text.size)
+  found
 }
 
 // Returns an option's value as it has to be written in a chain string. Whatever the value holds,

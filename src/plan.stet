@@ -50,6 +50,10 @@ pub fn Plan.input(self, id: PortId) -> read Port { @stages[id.stage].inputs[id.p
 // Returns the output that has this id. It panics if the id isn't that of an output of this plan.
 pub fn Plan.output(self, id: PortId) -> read Port { @stages[id.stage].outputs[id.port] }
 
+pub fn Plan.attached(self, side: Side) -> read Attachments {
+  if side is :input { @attached_inputs } else { @attached_outputs }
+}
+
 pub fn assemble(catalog: Catalog, declared: Declaration, take stages: List<Stage>) -> Plan {
   proved require rules.is_wired(stages) and rules.is_runnable(stages)
   claim identical(result.stages, old stages)

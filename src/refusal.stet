@@ -19,6 +19,11 @@ pub type Reason =
   | label_consumed_twice
   | incompatible_types
   | stage_loop
+  | label_on_wrong_side
+  | incompatible_entry
+  | single_use_shared
+  | unattached_port
+  | unused_entry
 
 // The reason is for programs, and the message is for the person who wrote the text.
 pub data Refusal { reason: Reason, message: Text, places: List<Place> }
