@@ -2,17 +2,23 @@
 import chains { Catalog, OptionSpec, Plan, Port, PortId, PortSpec, Reason, Refusal, StageSpec }
 import random
 
-type Kind = blur | split | mix | edges | cut | camera
-type Label = a | b | c | d
-type Count = Int where 0 <= it <= 3
+pub type Kind = blur | split | mix | edges | cut | camera
+pub type Label = a | b | c | d
+pub type Count = Int where 0 <= it <= 3
 
 // One stage as it's written. Every kind has the option n, though only split and mix count by it.
-data Written { kind: Kind, n: Count, inputs: List<Label>, outputs: List<Label>, has_comma: Bool }
+pub data Written {
+  kind: Kind,
+  n: Count,
+  inputs: List<Label>,
+  outputs: List<Label>,
+  has_comma: Bool,
+}
 
 // A port's name and its type.
-type Socket = (Text, Text)
+pub type Socket = (Text, Text)
 
-fn input_ports(each: Written) -> List<Socket> {
+pub fn input_ports(each: Written) -> List<Socket> {
   match each.kind {
     :camera => []
     :mix => List<Socket>.filled(each.n, ("layer", "image"))
@@ -21,7 +27,7 @@ fn input_ports(each: Written) -> List<Socket> {
   }
 }
 
-fn output_ports(each: Written) -> List<Socket> {
+pub fn output_ports(each: Written) -> List<Socket> {
   match each.kind {
     :split => List<Socket>.filled(each.n, ("layer", "image"))
     :edges => [("stencil", "mask")]
@@ -29,7 +35,7 @@ fn output_ports(each: Written) -> List<Socket> {
   }
 }
 
-fn catalog() -> Catalog {
+pub fn catalog() -> Catalog {
   source = PortSpec { name: "source", type: "image" }
   image = PortSpec { name: "picture", type: "image" }
   images = PortSpec { name: "layer", type: "image", count_option: "n" }
@@ -48,7 +54,7 @@ fn catalog() -> Catalog {
 }
 
 // Returns the chain string, and the offset of each stage's name.
-fn write(stages: [Written]) -> (Text, List<Int>) {
+pub fn write(stages: [Written]) -> (Text, List<Int>) {
   var text = "", offsets = List<Int>()
   for at, each in stages {
     if at > 0 {
@@ -65,9 +71,9 @@ fn write(stages: [Written]) -> (Text, List<Int>) {
 }
 
 // A port, by where its stage is written.
-data End { stage: Int, port: Int, type: Text, label: Label? }
+pub data End { stage: Int, port: Int, type: Text, label: Label? }
 
-fn ends(
+pub fn ends(
   stages: [Written],
   ports: fn(Written) -> List<Socket>,
   labels: fn(Written) -> List<Label>,
@@ -82,10 +88,10 @@ fn ends(
   found
 }
 
-data Wired { links: List<(End, End)>, inputs: List<End>, outputs: List<End> }
+pub data Wired { links: List<(End, End)>, inputs: List<End>, outputs: List<End> }
 
 // Starts with every port open, and takes two out for each connection.
-fn model(stages: [Written]) -> Wired fails Reason {
+pub fn model(stages: [Written]) -> Wired fails Reason {
   for each in stages {
     if each.inputs.size > input_ports(each).size or each.outputs.size > output_ports(each).size {
       fail :too_many_labels
@@ -217,25 +223,28 @@ fn some_labels(edit rng: random.Rng, most: Int) -> List<Label> {
 }
 
 // Generated stages mostly have more labels than ports, so these are made to get past that.
+pub fn plausible_stages(edit rng: random.Rng, most: Int) -> List<Written> {
+  List.filled_by(1 + rng.below(most), _ => {
+    kind = Kind.all[rng.below(Kind.all.size)]
+    var each = Written {
+      kind,
+      n: rng.below(4),
+      inputs: [],
+      outputs: [],
+      has_comma: rng.below(4) > 0,
+    }
+
+    each.inputs = some_labels(edit rng, input_ports(each).size)
+    each.outputs = some_labels(edit rng, output_ports(each).size)
+    each
+  })
+}
+
 test "plausible stages are wired as the model says" {
   known = catalog()
   var rng = random.new(1), outcomes = Map<Text, Int>()
   for _ in 0..20_000 {
-    stages = List.filled_by(1 + rng.below(7), _ => {
-      kind = Kind.all[rng.below(Kind.all.size)]
-      var each = Written {
-        kind,
-        n: rng.below(4),
-        inputs: [],
-        outputs: [],
-        has_comma: rng.below(4) > 0,
-      }
-
-      each.inputs = some_labels(edit rng, input_ports(each).size)
-      each.outputs = some_labels(edit rng, output_ports(each).size)
-      each
-    })
-
+    stages = plausible_stages(edit rng, 7)
     outcomes.increment(compare(known, stages)?.name else "accepted")
   }
 
