@@ -1,5 +1,5 @@
 // Programs generate chain strings too, so nothing may recurse or take quadratic time.
-import chains { Catalog, OptionSpec, PortSpec, StageSpec }
+import chains { Catalog, Declaration, Entry, OptionSpec, PortSpec, StageSpec }
 import /src/sample
 
 const size = 100_000
@@ -63,4 +63,45 @@ test "nor can many stages that each have a modest count" {
 test "a caller can raise the limit on ports" {
   plan = chains.parse(sample.studio(), "split=99999;".repeat(10) + "screen", max_ports: 1_000_001)
   expect plan.open_inputs.size + plan.open_outputs.size == 1_000_001
+}
+
+fn entries(prefix: Str, type: Str, count: Int) -> List<Entry> {
+  List.filled_by(count, at => Entry { name: "{prefix}{at}", type })
+}
+
+test "many unlabeled ports, whose entries come after many that don't suit them" {
+  // Half of the images have to make do with a mask.
+  quarter = size / 4
+  inputs = entries("s", "sound", 2 * quarter)
+    + entries("m", "mask", quarter)
+    + entries("i", "image", quarter)
+  outputs = entries("v", "sound", 2 * quarter) + entries("o", "image", 2 * quarter)
+  text = "edges;".repeat(2 * quarter) + "echo;".repeat(2 * quarter)
+  plan = chains.parse(sample.studio(), text, declared: Declaration.new(inputs, outputs))
+  expect plan.attached_inputs.entry_of(plan.open_inputs[quarter]) == "m0"
+  expect plan.attached_inputs.entry_of(plan.open_inputs[size - 1]) == "s{2 * quarter - 1}"
+  expect plan.attached_outputs.entry_of(plan.open_outputs[quarter]) == "o{quarter}"
+}
+
+test "many labeled ports, with an entry each or one between them" {
+  text = List.filled_by(size, at => "[in0]blur[out{size - 1 - at}]").join(";")
+  declared = Declaration.new(entries("in", "image", 1), entries("out", "image", size))
+  plan = chains.parse(sample.studio(), text, declared: declared)
+  expect plan.attached_inputs.ports_of("in0") == plan.open_inputs
+  expect plan.attached_outputs.entry_of(plan.open_outputs[0]) == "out{size - 1}"
+}
+
+test "many ports that no entry suits" {
+  declared = Declaration.new(entries("in", "sound", size), entries("out", "sound", size))
+  expect chains.parse(sample.studio(), "blur;".repeat(size), declared: declared) fails refusal
+    and refusal.reason == :unattached_port
+    and refusal.places.size == size
+    and refusal.message.ends_with("in8, in9 and 99990 more)")
+}
+
+test "many labels for one single-use input" {
+  declared = Declaration.new([Entry { name: "in", type: "image", is_single_use: true }])
+  expect chains.parse(sample.studio(), "[in]blur;".repeat(size), declared: declared) fails refusal
+    and refusal.reason == :single_use_shared
+    and refusal.places.size == size
 }
