@@ -1,12 +1,12 @@
 # chains
 
-A Stet package that parses one-line pipelines, such as `[in]split[a][b];[a]blur=2[c];[b][c]mix`, against a catalog of your own stages. You get the stages in an order in which they can run, with their typed options, every connection, and the ports that are left open to the outside. Running them is up to you.
+A Stet package that parses one-line pipelines, such as `[in]split[a][b];[a]blur=2[c];[b][c]mix`, against a catalog of your own stages. You get the stages in an order in which they can run, with their typed options, every connection, and the ports that are left open to the outside. If you declare your own inputs and outputs, those ports are attached to them. Running them is up to you.
 
 ## Using it
 Add the package with `stet add DIR local/chains`, where DIR is this folder.
 
 ```stet
-import local/chains { Catalog, OptionSpec, PortSpec, StageSpec }
+import local/chains { Catalog, Declaration, Entry, OptionSpec, PortId, PortSpec, StageSpec }
 
 fn main() -> u8 {
   image = PortSpec { name: "image", type: "image" }
@@ -19,29 +19,38 @@ fn main() -> u8 {
   catalog.add(StageSpec { name: "blur", options: [radius], inputs: [image], outputs: [image] })
   catalog.add(StageSpec { name: "mix", options: [count], inputs: [images], outputs: [image] })
 
+  declared = Declaration.new(
+    inputs: [Entry { name: "in", type: "image" }],
+    outputs: [Entry { name: "out", type: "image" }],
+  )
+
   text = "[in]split[a][b];[a]blur=2[c];[b][c]mix"
-  plan = chains.parse(catalog, text) catch refusal {
+  plan = chains.parse(catalog, text, declared: declared) catch refusal {
     Console.print(refusal.explain(text))
     return 1
   }
 
-  for stage in plan.stages {
+  for at, stage in plan.stages {
     Console.print("run {stage.name}")
     if stage.number("radius") is some(pixels) { Console.print("  with a radius of {pixels}") }
-    for input in stage.inputs {
+    for port, input in stage.inputs {
       if input.peer is some(from) {
         Console.print("  on output {from.port} of {plan.stages[from.stage].name}")
-      } else {
-        Console.print("  on the caller's {input.label else "input"}")
+      } else if plan.attached_inputs.entry_of(PortId { stage: at, port }) is some(name) {
+        Console.print("  on the caller's {name}")
       }
     }
+  }
+
+  for id in plan.attached_outputs.ports_of("out") {
+    Console.print("take out from output {id.port} of {plan.stages[id.stage].name}")
   }
 
   0
 }
 ```
 
-demo/main.stet goes on to run the plan. Build it with `stet build demo/main.stet -o tmp/demo`, and try `tmp/demo 'split[plain],blur=3[soft]'`.
+demo/main.stet goes on to run the plan. It declares its picture as `in`, and leaves its outputs undeclared. Build it with `stet build demo/main.stet -o tmp/demo`, and try `tmp/demo 'split[plain],blur=3[soft]'`.
 
 | To | Use |
 |-|-|
@@ -51,6 +60,8 @@ demo/main.stet goes on to run the plan. Build it with `stet build demo/main.stet
 | Limit a plan's size | `chains.parse(catalog, text, max_ports: 1000)`, which counts the ports of all the stages together. The default is 1,000,000 |
 | Let one type feed another | `catalog.allow("mask", "image")`. Otherwise only equal types fit |
 | Read the plan | `stages`, `connections`, `open_inputs` and `open_outputs`. `plan.input(id)` and `plan.output(id)` return a port, with its `type`, `label` and `peer` |
+| Declare what you supply and take | `Declaration.new(inputs: […], outputs: […])`, which fails with a `BadEntry` if no label could spell a name, or a name appears twice, even across the lists. Pass it to `parse` as `declared` |
+| See what's attached | `plan.attached_inputs` and `plan.attached_outputs`, or `plan.attached(side)`. Each has `entry_of(id)`, `ports_of(name)` in written order, and the names of its `unused` entries in declared order |
 | Read an option | `stage.integer(name)`, `number`, `flag`, `text` or `value` |
 | Report a mistake | A `Refusal` has a `reason`, a `message` and its `places` as byte offsets. `explain(text)` underlines them |
 | Put outside text in a chain string | `"title={chains.quote(words)}"` |
@@ -81,6 +92,32 @@ A label that's produced twice is refused, and so is a loop:
     the stages form a loop: mix -> blur -> mix
       [a]mix,blur[a]
          ^^^ ^^^^
+
+## Your own inputs and outputs
+Declare a list of inputs, of outputs, or both. A side with no list may have any open ports, and one with an empty list may have none. An `Entry` has a `name` and a `type`, and is required unless it `is_optional`. An input that `is_single_use`, such as a pipe, feeds only one port. Entries don't count toward `max_ports`.
+
+The stages are connected and ordered as usual. Then the open ports on each declared side are attached, and are still listed as open:
+1. A labeled port goes to the entry of its name. Several labels may share an input that isn't single-use.
+2. Each unlabeled port, in written order, takes the first free entry of exactly its type. An entry is free if no label names it and no port has taken it.
+3. Each that's left, in written order, takes the first free entry that's compatible, in the direction that the data flows.
+
+No other pairing is searched for, so list required entries before optional ones of the same type.
+
+If a chain has no other mistake, it's refused for the first of these that applies:
+
+| Reason | When |
+|-|-|
+| `label_on_wrong_side` | A stage's output is labeled with a declared input's name, or its input with a declared output's, whether or not that port is open |
+| `incompatible_entry` | A labeled port's type isn't compatible with its entry's |
+| `single_use_shared` | Several labels name one single-use input |
+| `unattached_port` | An open port on a declared side has no entry |
+| `unused_entry` | A required entry has no port |
+
+The first four are placed at all the ports with that mistake, and the last at the end of the text. So with `in` and `out` declared, a typo is caught:
+
+    [soft] has nothing to attach to (declared outputs: out)
+      [in]blur[soft];[sotf]blur
+              ^^^^^^ ^^^^^^
 
 ## What's proved
 The proofs start from the names, labels, arguments and commas that were read from the text, so "written" here means "as it was read".

@@ -1,6 +1,7 @@
 // A small tool that runs a chain over a one-row picture, and draws what comes out of each open
-// output. Give it a chain string as its argument, such as 'blur=1,threshold[bright]'.
-import chains { Catalog, OptionSpec, Plan, PortSpec, Stage, StageSpec }
+// output. Give it a chain string as its argument, such as 'blur=1,threshold[bright]'. The picture
+// is the input `in`.
+import chains { Catalog, Declaration, Entry, OptionSpec, Plan, PortSpec, Stage, StageSpec }
 
 const example = "[in]split[a][b];[a]blur=2[c];[b][c]mix"
 const width = 48
@@ -50,7 +51,7 @@ fn apply(stage: Stage, inputs: [Row]) -> List<Row> {
   }
 }
 
-// Returns each stage's outputs. Every open input gets the picture.
+// Returns each stage's outputs. Every open input is attached to the picture, the only entry.
 fn run(plan: Plan, picture: Row) -> List<List<Row>> {
   var results = List<List<Row>>()
   for stage in plan.stages {
@@ -82,7 +83,8 @@ fn main() -> u8 {
     }
   }
 
-  plan = chains.parse(catalog(), text) catch chains.Refusal(refusal) {
+  declared = Declaration.new(inputs: [Entry { name: "in", type: "image" }])
+  plan = chains.parse(catalog(), text, declared: declared) catch chains.Refusal(refusal) {
     Console.print(refusal.explain(text))
     return 1
   }

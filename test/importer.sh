@@ -29,6 +29,7 @@ run blur
 run mix
   on output 1 of split
   on output 0 of blur
+take out from output 0 of mix
 END
 
 stet prove --thorough

@@ -1,0 +1,26 @@
+#!/bin/sh
+# The demo supplies one picture, named `in`, and draws whatever outputs are left open.
+set -eu
+
+work=$(mktemp -d)
+trap 'rm -rf "$work"' EXIT
+stet build demo/main.stet --dev -o "$work/demo"
+
+# Prints the title of each row that's drawn.
+titles() {
+  "$work/demo" "$@" > "$work/drawn"
+  sed 's/.*  //' "$work/drawn" | tr '\n' ,
+}
+
+test "$(titles)" = "the picture,mix,"
+test "$(titles 'split[plain],blur=3[soft]')" = "the picture,plain,soft,"
+test "$(titles '[in][in]mix')" = "the picture,mix,"
+
+status=0
+"$work/demo" '[in]blur[soft];[sotf]blur' > "$work/printed" || status=$?
+test "$status" = 1
+diff - "$work/printed" <<'END'
+[sotf] has nothing to attach to (declared inputs: in)
+  [in]blur[soft];[sotf]blur
+                 ^^^^^^
+END
