@@ -32,9 +32,16 @@ pub const nothing = Declaration { inputs: none, outputs: none }
 // A side with no list isn't declared, and may have any open ports. An empty list allows none.
 pub fn Declaration.new(inputs: [Entry]? = none, outputs: [Entry]? = none) -> Declaration
     fails BadEntry {
-  var names = Set<Text>()
-  if inputs is some(entries) { add_names(edit names, entries) }
-  if outputs is some(entries) { add_names(edit names, entries) }
+  spec listed = (inputs else []) + (outputs else [])
+
+  claim succeeds == are_well_named(listed)
+  claim if succeeds {
+    holds(result.inputs, inputs) and holds(result.outputs, outputs)
+  }
+
+  claim if fails bad { blames_a_name(listed, bad) }
+
+  check_names((inputs else []) + (outputs else []))
   Declaration { inputs: inputs.map(by_name), outputs: outputs.map(by_name) }
 }
 
@@ -47,8 +54,17 @@ pub fn Declaration.get(self, side: Side, name: Str) -> read Entry? {
   (try @entries(side)).get(name)
 }
 
-fn add_names(edit names: Set<Text>, entries: [Entry]) {
-  for entry in entries {
+fn check_names(entries: [Entry]) {
+  claim succeeds == are_well_named(entries)
+  claim if fails bad { blames_a_name(entries, bad) }
+
+  var names = Set<Text>()
+  for at, entry in entries {
+    invariant are_well_named(entries[..at])
+    invariant every name: Text {
+      names.has(name) == any earlier in 0..at { entries[earlier].name == name }
+    }
+
     if not syntax.is_label(entry.name) { fail BadEntry { name: entry.name, flaw: :bad_name } }
     if names.has(entry.name) { fail BadEntry { name: entry.name, flaw: :repeated_name } }
     names.add(entry.name)
@@ -56,3 +72,27 @@ fn add_names(edit names: Set<Text>, entries: [Entry]) {
 }
 
 fn by_name(entries: [Entry]) -> Entries { Map.of(entries, entry => (entry.name, entry)) }
+
+// The claims above are written in terms of these definitions.
+
+spec fn are_well_named(entries: [Entry]) -> Bool {
+  (every entry in entries { syntax.is_spellable(entry.name) })
+    and entries.all_distinct(entry => entry.name)
+}
+
+spec fn blames_a_name(entries: [Entry], bad: BadEntry) -> Bool {
+  any at, entry in entries {
+    entry.name == bad.name and match bad.flaw {
+      :bad_name => not syntax.is_spellable(bad.name)
+      :repeated_name => any earlier in 0..at { entries[earlier].name == bad.name }
+    }
+  }
+}
+
+// The side has just the entries that were listed for it, in their order.
+spec fn holds(side: Entries?, listed: [Entry]?) -> Bool {
+  entries = side else return listed is none
+  listed is some(list) and entries.size == list.size and every at, entry in list {
+    entries.key_at(at) == entry.name and entries.value_at(at) == entry
+  }
+}

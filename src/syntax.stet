@@ -36,6 +36,8 @@ pub fn is_name(text: Str) -> Bool {
 
 // Returns whether a chain string can spell this as a label.
 pub fn is_label(text: Str) -> Bool {
+  claim result == is_spellable(text)
+
   not text.is_empty() and not text.bytes.any(c => label_ends.has(c))
 }
 
@@ -263,8 +265,11 @@ spec fn is_label_in(text: Str, label: Word) -> Bool {
   label.place.start < label.place.end <= text.size
     and text[label.place.start] == '['
     and text[label.place.end - 1] == ']'
-    and label.text.size > 0
-    and every c in label.text.bytes { not (c.is_space() or c is '[' | ']' | ',' | ';') }
+    and is_spellable(label.text)
+}
+
+pub spec fn is_spellable(label: Str) -> Bool {
+  label.size > 0 and every c in label.bytes { not (c.is_space() or c is '[' | ']' | ',' | ';') }
 }
 
 pub spec fn is_mistake_in(text: Str, refusal: Refusal) -> Bool {
