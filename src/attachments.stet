@@ -1,9 +1,10 @@
 // Which of the caller's entries the open ports on one side of a plan are attached to.
 import ./catalog { Catalog }
-import ./declaration { Declaration }
+import ./declaration { Declaration, Entries }
 import ./node { Side }
 import ./pairing
-import ./stage { PortId, Stage }
+import ./rules
+import ./stage { Port, PortId, Stage }
 
 // If the side isn't declared, nothing is attached and nothing is unused.
 pub type Attachments {
@@ -30,16 +31,92 @@ pub fn attach(
   side: Side,
   open: [PortId],
 ) -> Attachments {
+  proved require every id in open { rules.has_port(stages, side, id) }
+  proved require open.all_distinct(id => id)
+  claim never panics
+  claim result.is_index_of(open)
+  claim follows_the_pairing(catalog, declared, stages, side, open, result)
+
   entries = declared.entries(side) else return Attachments {}
   ports = open.map(id => stages[id.stage].ports(side)[id.port])
 
-  var found = Attachments {}
-  for index, choice in pairing.pair(catalog, side, ports, entries) {
-    name = entries.key_at(choice else continue)
-    found.entries[open[index]] = name
-    found.ports.get_or_insert(name, []).push(open[index])
+  record(open, entries, pairing.pair(catalog, side, ports, entries))
+}
+
+// There's a choice for each open port, which is the position of its entry.
+fn record(open: [PortId], declared: Entries, choices: [Size?]) -> Attachments {
+  proved require choices.size == open.size and open.all_distinct(id => id)
+  proved require every choice in choices {
+    if choice is some(at) { at < declared.size }
   }
 
-  found.unused = entries.keys().filter(name => not found.ports.has(name))
-  found
+  claim never panics
+  claim result.is_index_of(open) and records(result, open, declared, choices)
+  claim result.unused == declared.keys().filter(name => result.ports_of(name).size == 0)
+
+  var entries = Map<PortId, Text>()
+  for index, choice in choices {
+    invariant every id, _ in entries { open[..index].has(id) }
+    invariant every done in 0..index {
+      entries.get(open[done]) == choices[done].map(at => declared.key_at(at))
+    }
+
+    if choice is some(at) { entries[open[index]] = declared.key_at(at) }
+  }
+
+  var ports = Map<Text, List<PortId>>()
+  for index, id in open {
+    invariant every name: Text {
+      (ports.get(name) else []) == open[..index].filter(each => entries.get(each) == name)
+    }
+
+    invariant every _, ids in ports { ids.size > 0 }
+
+    if entries.get(id) is some(name) { ports.get_or_insert(name, []).push(id) }
+  }
+
+  Attachments { unused: declared.keys().filter(name => not ports.has(name)), entries, ports }
+}
+
+// The claims above are written in terms of these definitions.
+
+// Only these ports are attached, and each entry lists just its own, in the same order.
+pub spec fn Attachments.is_index_of(self, open: [PortId]) -> Bool {
+  (every id: PortId { @entry_of(id) is none or open.has(id) })
+    and every name: Text { @ports_of(name) == open.filter(id => @entry_of(id) == name) }
+}
+
+// Each open port has the entry that the pairing gives it, and the other entries are unused.
+pub spec fn follows_the_pairing(
+  catalog: Catalog,
+  declared: Declaration,
+  stages: [Stage],
+  side: Side,
+  open: [PortId],
+  found: Attachments,
+) -> Bool {
+  entries = declared.entries(side)
+    else return found.unused.size == 0 and every id: PortId { found.entry_of(id) is none }
+
+  (every id in open { rules.has_port(stages, side, id) })
+    and found.unused == entries.keys().filter(name => found.ports_of(name).size == 0)
+    and any choices: List<Size?> {
+      pairing.is_pairing(
+        catalog,
+        side,
+        open.map(id => stages[id.stage].ports(side)[id.port]),
+        entries,
+        choices,
+      ) and records(found, open, entries, choices)
+    }
+}
+
+spec fn records(found: Attachments, open: [PortId], entries: Entries, choices: [Size?]) -> Bool {
+  choices.size == open.size and every index, id in open {
+    if choices[index] is some(at) {
+      at < entries.size and found.entry_of(id) == entries.key_at(at)
+    } else {
+      found.entry_of(id) is none
+    }
+  }
 }

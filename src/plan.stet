@@ -39,6 +39,8 @@ pub type Plan {
   claim follows_the_inputs(@connections)
   claim is_in_written_order(@stages, @open_inputs) and is_in_written_order(@stages, @open_outputs)
 
+  claim @attached_inputs.is_index_of(@open_inputs) and @attached_outputs.is_index_of(@open_outputs)
+
   claim rules.is_runnable(@stages)
   claim rules.honors_labels(@stages) and rules.produces_labels_once(@stages)
 
@@ -57,6 +59,7 @@ pub fn Plan.attached(self, side: Side) -> read Attachments {
 pub fn assemble(catalog: Catalog, declared: Declaration, take stages: List<Stage>) -> Plan {
   proved require rules.is_wired(stages) and rules.is_runnable(stages)
   claim identical(result.stages, old stages)
+  claim is_attached(catalog, declared, result)
 
   open_inputs = list_open(stages, :input)
   open_outputs = list_open(stages, :output)
@@ -118,6 +121,16 @@ fn list_open(stages: [Stage], side: Side) -> List<PortId> {
 
   found.sort_by(id => stages[id.stage].place.start)
   found
+}
+
+// On each declared side, the open ports have the entries that their labels and types give them.
+pub spec fn is_attached(catalog: Catalog, declared: Declaration, plan: Plan) -> Bool {
+  attachments.follows_the_pairing(
+    catalog, declared, plan.stages, :input, plan.open_inputs, plan.attached_inputs,
+  )
+    and attachments.follows_the_pairing(
+      catalog, declared, plan.stages, :output, plan.open_outputs, plan.attached_outputs,
+    )
 }
 
 spec fn follows_the_inputs(links: [Connection]) -> Bool {
