@@ -87,9 +87,18 @@ pub fn parse(
     meaning.is_plan_for(known, calls, max_ports, result)
   }
 
+  // The open ports have the entries that their labels and types give them, and those fit.
+  claim if succeeds { plan.is_attached(known, declared, result) }
+  claim if succeeds {
+    misfits.fits_the_entries(known, declared, result, :input)
+      and misfits.fits_the_entries(known, declared, result, :output)
+      and misfits.has_none(known, declared, result, :label_on_wrong_side)
+  }
+
   // A chain is only refused for a mistake that it has, so one that has none is accepted.
   claim if fails refusal and syntax.read_calls(text) returns calls {
     meaning.is_refusal_for(known, calls, max_ports, refusal)
+      or meaning.is_misfit_for(known, calls, max_ports, declared, text.size, refusal)
   }
 
   claim if syntax.read_calls(text) fails mistake { fails refusal and refusal == mistake }
@@ -116,7 +125,48 @@ pub proof fn refusals_are_inside_the_text(known: Catalog, text: Str, max_ports: 
   require text.size <= Size.max_items()
   claim if parse(known, text, max_ports) fails refusal { meaning.is_inside(text, refusal) }
 
-  if parse(known, text, max_ports) fails refusal and syntax.read_calls(text) returns calls {
-    meaning.blames_what_was_read(known, text, calls, max_ports, refusal)
+  declared_refusals_are_inside_the_text(known, text, max_ports, declaration.nothing)
+}
+
+// The same holds whatever is declared.
+pub proof fn declared_refusals_are_inside_the_text(
+  known: Catalog,
+  text: Str,
+  max_ports: Size,
+  declared: Declaration,
+) {
+  require text.size <= Size.max_items()
+  claim if parse(known, text, max_ports, declared) fails refusal {
+    meaning.is_inside(text, refusal)
+  }
+
+  if parse(known, text, max_ports, declared) fails refusal
+      and syntax.read_calls(text) returns calls {
+    if meaning.is_refusal_for(known, calls, max_ports, refusal) {
+      meaning.blames_what_was_read(known, text, calls, max_ports, refusal)
+    } else {
+      meaning.misfit_is_inside(known, text, calls, max_ports, declared, refusal)
+    }
+  }
+}
+
+// Declaring only attaches a plan's ports or refuses it, and a chain's own mistakes come first.
+pub proof fn declaring_changes_nothing_else(
+  known: Catalog,
+  text: Str,
+  max_ports: Size,
+  declared: Declaration,
+) {
+  require text.size <= Size.max_items()
+  claim if parse(known, text, max_ports, declared) returns found {
+    parse(known, text, max_ports) returns bare
+      and identical(found.stages, bare.stages)
+      and found.connections == bare.connections
+      and found.open_inputs == bare.open_inputs
+      and found.open_outputs == bare.open_outputs
+  }
+
+  claim if parse(known, text, max_ports) fails mistake {
+    parse(known, text, max_ports, declared) fails refusal and refusal == mistake
   }
 }

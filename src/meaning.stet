@@ -1,6 +1,8 @@
 // What a chain string asks for, from its text to its plan. Only parse's claims use these
 // definitions.
 import ./catalog { Catalog }
+import ./declaration { Declaration }
+import ./misfits
 import ./node { Node }
 import ./order { Moves }
 import ./plan { Plan }
@@ -32,6 +34,23 @@ pub spec fn is_refusal_for(
     node.are_resolved(known, calls, nodes)
       and node.total_ports(nodes) <= max_ports
       and blames_the_wiring(known, nodes, refusal)
+  }
+}
+
+// The calls make a plan, which doesn't fit what's declared in the way that the refusal says.
+pub spec fn is_misfit_for(
+  known: Catalog,
+  calls: [Call],
+  max_ports: Size,
+  declared: Declaration,
+  text_size: Size,
+  refusal: Refusal,
+) -> Bool {
+  any found: Plan {
+    is_plan_for(known, calls, max_ports, found)
+      and plan.is_attached(known, declared, found)
+      and (misfits.blames_ports(known, declared, found, refusal)
+        or misfits.blames_an_entry(declared, found, text_size, refusal))
   }
 }
 
@@ -116,5 +135,42 @@ pub proof fn blames_what_was_read(
     if node.are_resolved(known, calls, nodes) and wiring.blames_a_label(nodes, refusal) {
       is_inside(text, refusal)
     }
+  }
+}
+
+// Each place of a refusal for a misfit is that of a name or a label, or is the end of the text.
+pub proof fn misfit_is_inside(
+  known: Catalog,
+  text: Str,
+  calls: [Call],
+  max_ports: Size,
+  declared: Declaration,
+  refusal: Refusal,
+) {
+  require text.size <= Size.max_items()
+  require every call in calls { syntax.is_call_in(text, call) }
+  require is_misfit_for(known, calls, max_ports, declared, text.size, refusal)
+  claim is_inside(text, refusal)
+
+  prove every found: Plan {
+    if is_plan_for(known, calls, max_ports, found)
+        and misfits.blames_ports(known, declared, found, refusal) {
+      is_inside(text, refusal)
+    }
+  } by {
+    ports_are_inside(known, text, calls, max_ports, found)
+  }
+}
+
+proof fn ports_are_inside(known: Catalog, text: Str, calls: [Call], max_ports: Size, found: Plan) {
+  require every call in calls { syntax.is_call_in(text, call) }
+  require is_plan_for(known, calls, max_ports, found)
+  claim has_ports_inside(text, found)
+}
+
+spec fn has_ports_inside(text: Str, found: Plan) -> Bool {
+  every each in found.stages {
+    (every port in each.inputs { port.place.end <= text.size })
+      and every port in each.outputs { port.place.end <= text.size }
   }
 }

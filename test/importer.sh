@@ -39,7 +39,7 @@ stet prove --thorough
 cat > src/main.stet <<'END'
 must only panic explicitly
 
-import local/chains { Catalog, Place, Plan, StageSpec }
+import local/chains { Catalog, Declaration, Place, Plan, StageSpec }
 
 pub fn describe(take entry: StageSpec, words: Str) -> Text {
   var known = Catalog.new()
@@ -79,6 +79,36 @@ pub fn blamed(known: Catalog, text: Str) -> List<Place> {
   }
 
   []
+}
+
+pub fn attached(known: Catalog, text: Str, declared: Declaration) -> Plan? {
+  claim if result is some(plan) and declared.entries(:output) is some(entries) {
+    every name, entry in entries {
+      entry.is_optional or plan.attached_outputs.ports_of(name).size == 1
+    }
+  }
+
+  chains.parse(known, text, declared: declared) catch _ { none }
+}
+
+pub fn misfits(known: Catalog, text: Str, declared: Declaration) -> List<Place> {
+  claim result.all(place => place.end <= text.size)
+
+  _ = chains.parse(known, text, 1000, declared) catch refusal {
+    proof chains.declared_refusals_are_inside_the_text(known, text, 1000, declared)
+    return refusal.places
+  }
+
+  []
+}
+
+pub fn unchanged(known: Catalog, text: Str, declared: Declaration) -> Bool {
+  claim result
+
+  plan = chains.parse(known, text, 1000, declared) catch _ { return true }
+  proof chains.declaring_changes_nothing_else(known, text, 1000, declared)
+  bare = chains.parse(known, text, 1000) catch _ { return false }
+  plan.connections == bare.connections
 }
 
 fn main() {}
