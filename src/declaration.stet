@@ -60,7 +60,6 @@ fn check_names(entries: [Entry]) {
 
   var names = Set<Text>()
   for at, entry in entries {
-    invariant are_well_named(entries[..at])
     invariant every name: Text {
       names.has(name) == any earlier in 0..at { entries[earlier].name == name }
     }

@@ -41,6 +41,8 @@ pub fn check(catalog: Catalog, declared: Declaration, plan: Plan, text_size: Siz
 
   for misfit in Misfit.all { check_ports(catalog, declared, plan, misfit) }
   for side in Side.all { check_required(declared, plan, side, text_size) }
+
+  // With none of those mistakes, each side fits its entries.
   proof checks_are_enough(catalog, declared, plan, :input)
   proof checks_are_enough(catalog, declared, plan, :output)
 }

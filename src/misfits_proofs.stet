@@ -73,7 +73,6 @@ proof fn only_labels_share(
   if ports.size > 1 {
     has_its_own_entry(catalog, declared, plan, side, ports[0])
     has_its_own_entry(catalog, declared, plan, side, ports[1])
-    prove not rules.clash(plan.stages, ports[0], ports[1])
   }
 }
 
@@ -103,17 +102,13 @@ proof fn sharing_is_counted(
       }
     } by {
       if port_at(plan, :input, id).peer is some(from) {
-        prove rules.has_peer(plan.stages, :input, id, from)
         prove rules.honors_label(plan.stages, from, id)
           and rules.honors_label(plan.stages, from, other)
-        prove rules.has_peer(plan.stages, :input, other, from)
       }
 
       if port_at(plan, :input, other).peer is some(from) {
-        prove rules.has_peer(plan.stages, :input, other, from)
         prove rules.honors_label(plan.stages, from, id)
           and rules.honors_label(plan.stages, from, other)
-        prove rules.has_peer(plan.stages, :input, id, from)
       }
 
       has_its_own_entry(catalog, declared, plan, side, other)
@@ -141,8 +136,6 @@ proof fn checks_are_enough(catalog: Catalog, declared: Declaration, plan: Plan, 
       }
     } by {
       has_its_own_entry(catalog, declared, plan, side, id)
-      prove not has_mistake(catalog, declared, plan, :unattached_port, side, id)
-      prove not has_mistake(catalog, declared, plan, :incompatible_entry, side, id)
     }
 
     prove every name, entry in entries {

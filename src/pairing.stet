@@ -38,19 +38,13 @@ fn take_free(edit choices: [Size?], ports: [Port], entries: Entries, suits: fn(S
   claim has_taken_turns(old choices, choices, ports, entries, suits, ports.size)
 
   var is_free = List.filled(entries.size, true)
-  for index, choice in choices {
-    invariant is_free.size == entries.size
-    invariant every at in 0..entries.size {
-      is_free[at] == not any other in 0..index { choices[other] == at }
-    }
-
+  for choice in choices {
     if choice is some(at) { is_free[at] = false }
   }
 
   // An entry never becomes free again, so each type of port resumes where its last search stopped.
   var resume_at = Map<Text, Size>()
   for index, port in ports {
-    invariant is_free.size == entries.size
     invariant every at in 0..entries.size {
       is_free[at] == not any choice in choices { choice == at }
     }
