@@ -94,7 +94,7 @@ A label that's produced twice is refused, and so is a loop:
          ^^^ ^^^^
 
 ## Your own inputs and outputs
-Declare a list of inputs, of outputs, or both. A side with no list may have any open ports, and one with an empty list may have none. An `Entry` has a `name` and a `type`, and is required unless it `is_optional`. An input that `is_single_use`, such as a pipe, feeds only one port. Entries don't count toward `max_ports`.
+Declare a list of inputs, of outputs, or both. A side with no list may have any open ports, and one with an empty list may have none. An `Entry` has a `name` and a `type`, and is required unless it `is_optional`. An input that `is_single_use`, such as a pipe, feeds only one port. Entries don't count toward `max_ports`. The search for free entries takes time in proportion to their number times the number of types among the open ports.
 
 The stages are connected and ordered as usual. Then the open ports on each declared side are attached, and are still listed as open:
 1. A labeled port goes to the entry of its name. Several labels may share an input that isn't single-use.
@@ -132,9 +132,15 @@ For every plan that `parse` returns:
 - The open ports are listed as they're written, and the connections in the order of their inputs.
 - There are at most `max_ports` ports.
 
+If you declare inputs or outputs:
+- Every open port on a declared side is attached to exactly one entry of a compatible type. A labeled port has the entry that it names, and an unlabeled one has the entry that the three steps above give it. No other port is attached.
+- Every required entry is used, no output or single-use input is used twice, and no label names an entry of the other side.
+- `ports_of` lists just an entry's own ports, in written order, and `unused` just the entries that have none, in declared order.
+- The stages, their order, the connections and the open ports are the same as with nothing declared. A chain that's refused with nothing declared gets the same refusal.
+
 For every refusal, apart from one for syntax:
 - The chain does have the mistake that the reason names. So a chain that can be read, and has none of those mistakes, is accepted.
-- The places are the ones involved. For a repeated label, they're all of its uses on the side at fault. For a loop, they're stages that each feed the next and lead back to the first. Otherwise they're the two ports that don't fit, or the stage, label or arguments at fault.
+- The places are the ones involved. For a repeated label, they're all of its uses on the side at fault. For a loop, they're stages that each feed the next and lead back to the first. For ports that don't fit your entries, they're those of all the ports with that mistake, in text order and each once. For an unused entry, it's the end of the text. Otherwise they're the two ports that don't fit, or the stage, label or arguments at fault.
 
 For any text:
 - Parsing ends, and doesn't panic. Running out of memory isn't covered, so choose a `max_ports` that you can afford.
@@ -143,16 +149,19 @@ For any text:
 
 A catalog takes an entry exactly when it has none of the flaws listed under "Register a stage". Adding an entry or allowing a pair of types changes nothing else.
 
+`Declaration.new` succeeds exactly when no name is empty, is repeated, or has a space, bracket, comma or semicolon. It keeps each list's entries in order, and a `BadEntry` has a name that does have its flaw.
+
 The proofs rely on Stet's standard library and its `scan` library, parts of which aren't proved themselves.
 
 Your own function can call `parse` under `claim never panics`, or under `must only panic explicitly`. The prover doesn't accept that call under `must not panic`.
 
 ## What's only tested
 - The rest of reading the text: which texts are valid, that nothing in one is skipped, the characters of a name, the text of a label or a value, which separator comes before a stage, and exactly where an argument or a syntax mistake is.
+- That a label can spell every name that can be declared.
 - Quoting, and which texts spell a number.
 - Which mistake is reported if there are several.
 - The messages, which flaw a `BadStage` names, and what `explain` draws. It checks on every call that the places are inside the text that it's given, and panics if they aren't.
 - A stage's `integer`, `number`, `flag` and `text`, and that `plan.input` and `plan.output` return the port that has the id.
 - Time and memory.
 
-The tests compare the package with a plain model on generated chains, and the reader with a state machine on short texts. They also read back generated calls, underline every Unicode character, and parse chains of 100,000 stages. From a separate project, a script runs the example above, and proves a caller's own claims about plans and refusals.
+The tests compare the package with plain models on generated chains and declarations, and the reader with a state machine on short texts. They also read back generated calls, underline every Unicode character, parse chains of 100,000 stages, and attach 100,000 ports to as many entries. From a separate project, a script runs the example above, and proves a caller's own claims about plans and refusals. Another script runs the demo.

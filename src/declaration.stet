@@ -36,7 +36,7 @@ pub fn Declaration.new(inputs: [Entry]? = none, outputs: [Entry]? = none) -> Dec
 
   claim succeeds == are_well_named(listed)
   claim if succeeds {
-    holds(result.inputs, inputs) and holds(result.outputs, outputs)
+    holds(result.entries(:input), inputs) and holds(result.entries(:output), outputs)
   }
 
   claim if fails bad { blames_a_name(listed, bad) }
