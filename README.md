@@ -164,4 +164,4 @@ Your own function can call `parse` under `claim never panics`, or under `must on
 - A stage's `integer`, `number`, `flag` and `text`, and that `plan.input` and `plan.output` return the port that has the id.
 - Time and memory.
 
-The tests compare the package with plain models on generated chains and declarations, and the reader with a state machine on short texts. They also read back generated calls, underline every Unicode character, parse chains of 100,000 stages, and attach 100,000 ports to as many entries. From a separate project, a script runs the example above, and proves a caller's own claims about plans and refusals. Another script runs the demo.
+The tests compare the package with plain models on generated chains and declarations, and the reader with a state machine on short texts. They also read back generated calls, underline every Unicode character, parse chains of 100,000 stages, and attach 100,000 ports to as many entries. From separate projects, scripts run the example above, and prove a caller's own claims about plans and refusals. Another runs the demo.
