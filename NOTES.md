@@ -1,7 +1,7 @@
 # Notes
 
 ## Open questions about the spec
-- **Should an unlabeled port prefer a required entry to an optional one?** It doesn't, since it takes the first free entry and no other pairing is searched for. So with the inputs `logo` (optional) and `in` (required), in that order, `blur` takes `logo` and is refused for leaving `in` unused. A caller avoids that by declaring its required entries first.
+- **Where is a stage refused if its labels need a larger count than the option accepts?** Rule 7 forbids that count, so it's raised as far as the option allows, and the first label that still has no port is refused. If `mix` takes 1 to 16 inputs, that's the 17th label. The other reading would leave the count at 2 and blame the third.
 
 ## Rules that must always hold
 1. Each port is connected once or listed as open, and never both.
@@ -10,12 +10,14 @@
 4. Neighbors are joined by the ports that the labels left over, and nothing else is connected.
 5. Every stage that I wrote is in the plan once, after all the stages that feed it. If my order is already runnable, it's kept.
 6. A label produced twice, or a loop among stages, is refused with the places involved. A chain is never refused for a mistake that it doesn't have.
-7. A stage gets the option values that I wrote, or else their defaults, and never a value that its catalog entry rules out.
+7. A stage gets the option values that I wrote, or else their defaults, unless its labels raise a count. It never gets a value that its catalog entry rules out.
 8. A chain string never makes more than `max_ports` ports, whatever counts the catalog allows.
 9. A stage has the ports of its catalog entry, with their names and types.
 10. On a declared side, every open port is attached to exactly one entry of a compatible type, and a labeled one to the entry that it names.
 11. Every required entry is used, and no output or single-use input is used twice.
 12. Declaring never changes a plan's stages, order or connections, and never gets a chain refused for a mistake that it doesn't have.
+13. A count that I wrote is never changed.
+14. If each of a stage's labels has a port with the written and default counts, nothing is raised. So a chain that needs no raising keeps its plan.
 
 ## Other rules
 - A port whose label has no partner isn't one of "the remaining ones". In `blur[out],blur`, the first output stays open under the name `out`, and the second stage's input is open too.
@@ -28,7 +30,7 @@
 - A label may hold invisible or control characters, since only ASCII's spaces are ruled out. A stray one is a typo like any other: it's refused on a declared side, and leaves the port open on an undeclared one.
 - An empty chain string, an empty chain and a comma at the end are refused. One semicolon at the end is allowed.
 - A comma that has no ports to join isn't a mistake, as in `split[a][b],[b][a]mix`.
-- These are refused: an option that's given twice, a positional value after a named one, and more labels than a stage has ports.
+- These are refused: an option that's given twice, a positional value after a named one, and more labels than a stage has ports once its counts are raised.
 - Names, labels and choices are compared byte for byte, so `[a]` and `[A]` differ.
 - Only one mistake is reported. The syntax is checked first, then each stage in turn, then labels, types and loops, and last the declared entries.
 - A chain with too many ports is refused at the name of the first stage that goes over the limit.
@@ -36,11 +38,20 @@
 - `explain` shows a control character, or anything that would take no room, as a space, so that every place gets a caret. It counts a joined emoji as two columns.
 - `Catalog.allow` works in one direction, and two allowed steps don't add up to a third.
 
+### Counts that labels set
+- If a side of a stage has more labels than ports, and just one unwritten option counts ports on that side, that option is raised from its default to the smallest number that gives each of those labels a port. It's one option however many of the catalog's ports it counts.
+- The option reads as that number, and has no place. All the ports that it counts follow it, on both sides, and count toward `max_ports`.
+- If both sides raise the same option, the larger number stands.
+- Only labels raise a count, and not a neighbor across a comma or a declared entry. Fewer labels never lower it.
+- A side whose ports are counted by several unwritten options raises none. Its labels may still use ports that the other side's labels added.
+- An option with no default has to be written, whatever the labels say.
+
 ### Declared inputs and outputs
 - The caller may declare an ordered list of inputs, of outputs, or both. A side with no list isn't attached, and an empty list allows no open port on its side.
 - An entry is required unless it's marked optional. An input may be marked single-use. An output always is, so marking one changes nothing.
 - An entry's name that no label could spell, or that appears twice, even across the lists, is the caller's mistake. It's reported by name before any chain string is read. If there are several, it's the first, inputs before outputs.
 - A labeled open port goes to the entry of its name. Then each unlabeled one, in written order, takes the first free entry of exactly its type. Then each that's left takes the first free entry that's compatible, in the direction that the data flows. An entry is free if no label names it and no port has taken it.
+- An unlabeled port doesn't prefer a required entry to an optional one, since the caller chooses their order. With the inputs `logo` (optional) and `in` (required), in that order, `blur` takes `logo` and is refused for leaving `in` unused.
 - An attached port is still listed as open. An entry's ports are listed in written order, and the unused entries of each side in declared order.
 - The first of these that applies is reported:
   1. A stage's output has a declared input's name, or a stage's input has a declared output's. That port needn't be open, and its own side needn't be declared.
