@@ -1,6 +1,6 @@
 // Looks a call up in the catalog, to find its settings and its ports.
-import ./catalog { Catalog, PortSpec }
-import ./options { Setting }
+import ./catalog { Catalog, PortSpec, StageSpec }
+import ./options { OptionSpec, Setting }
 import ./refusal { Place, Refusal }
 import ./syntax { Call, Word }
 
@@ -66,12 +66,68 @@ fn resolve(catalog: Catalog, call: Call, room: Size) -> Node? {
     fail Refusal { reason: :unknown_stage, message, places: [call.name.place] }
   }
 
-  settings = options.bind(call.name, stage.options, call.arguments)
+  settings = raise_counts(stage, call, options.bind(call.name, stage.options, call.arguments))
   input_specs = try expand(stage.inputs, settings, room)
   output_specs = try expand(stage.outputs, settings, room - input_specs.size)
   inputs = attach(call.name, :input, input_specs, call.input_labels)
   outputs = attach(call.name, :output, output_specs, call.output_labels)
   Node { name: call.name, settings, inputs, outputs, follows_comma: call.follows_comma }
+}
+
+// Raises the counts that weren't written, so that the labels on both sides have ports.
+fn raise_counts(stage: StageSpec, call: Call, take bound: List<Setting>) -> List<Setting> {
+  for_inputs = needed_count(stage.inputs, bound, call.input_labels)
+  for_outputs = needed_count(stage.outputs, bound, call.output_labels)
+
+  var settings = bound
+  if for_inputs is some(need) { raise(edit settings, stage.options, need) }
+  if for_outputs is some(need) { raise(edit settings, stage.options, need) }
+  settings
+}
+
+// The smallest count that gives each label on one side a port. It may be less than the default.
+data Need { option: Str, count: Size }
+
+fn needed_count(specs: [PortSpec], settings: [Setting], labels: [Word]) -> Need? {
+  if labels.is_empty() { return none }
+  option = try only_unwritten_count(specs, settings)
+
+  // The other ports are taken off the labels, since their own total could overflow.
+  var left = labels.size, repeats = 0
+  for spec in specs {
+    if spec.count_option == option {
+      repeats += 1
+    } else {
+      left -= min(left, port_count(spec, settings))
+    }
+  }
+
+  Need { option, count: left.ceil_div(repeats) }
+}
+
+// Returns none if several unwritten options count these ports, since any choice would be a guess.
+fn only_unwritten_count(specs: [PortSpec], settings: [Setting]) -> Str? {
+  var found: Str? = none
+  for spec in specs {
+    name = spec.count_option else continue
+    if not settings.any(setting => setting.name == name and setting.place is none) { continue }
+    if found is some(other) and other != name { return none }
+    found = name
+  }
+
+  found
+}
+
+// A count stops at the most that its option accepts, which leaves `attach` a label to refuse.
+fn raise(edit settings: [Setting], known: [OptionSpec], need: Need) {
+  for at, option in known {
+    if option.name == need.option
+        and option.accepts is :integer(_, high)
+        and settings[at].value is :integer(count)
+        and count < need.count {
+      settings[at].value = :integer(min(need.count, high))
+    }
+  }
 }
 
 // Repeats each spec once for every port that it stands for, or returns none if there isn't room.

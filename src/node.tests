@@ -22,7 +22,8 @@ expect blame("[a]split=3[b][c][d]") == "accepted"
 expect blame("blur,blurr=2") == "unknown_stage blurr@5"
 expect blame("split=-1") == "bad_value -1@6"
 expect blame("split=100001") == "bad_value 100001@6"
-expect blame("split[a][b][c][d]") == "too_many_labels [c]@11"
+expect blame("split[a][b][c][d]") == "accepted"
+expect blame("split=2[a][b][c][d]") == "too_many_labels [c]@13"
 expect blame("[a]camera") == "too_many_labels [a]@0"
 
 // The limit is on the inputs and outputs of all the stages together.

@@ -60,7 +60,7 @@ fn Accepts.description(self) -> Text {
   }
 }
 
-// An option of one stage in a plan. It has no place if the text left it to its default.
+// An option of one stage in a plan. It has no place if it was left to its default or to the labels.
 pub data Setting { name: Text, value: Value, place: Place? }
 
 // Returns a setting for each of the options, in their order.

@@ -23,7 +23,7 @@ pub fn Stage.ports(self, side: Side) -> [Port] {
   if side is :input { @inputs } else { @outputs }
 }
 
-// Returns an option's value, whether it was written or is the default. It's none only if the
+// Returns an option's value, whether or not it was written in the text. It's none only if the
 // catalog gives the stage no such option. The four below also return none for an option of another
 // type.
 pub fn Stage.value(self, option: Str) -> read Value? {
