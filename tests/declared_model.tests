@@ -50,7 +50,7 @@ fn spots_of(stages: [Written]) -> List<Spot> {
     labels_start = if side is :input {
       name.0 - 3 * written.inputs.size
     } else {
-      name.1 + "=n".size
+      name.1 + written.arguments().size
     }
 
     label = (labels_start + 3 * end.port, labels_start + 3 * end.port + 3)

@@ -9,11 +9,24 @@ pub type Count = Int where 0 <= it <= 3
 // One stage as it's written. Every kind has the option n, though only split and mix count by it.
 pub data Written {
   kind: Kind,
-  n: Count,
+  n: Count?,
   inputs: List<Label>,
   outputs: List<Label>,
   has_comma: Bool,
 }
+
+// An n that isn't written is 2, unless there are more labels on the side that it counts.
+fn Written.count(self) -> Count {
+  labels = match @kind {
+    :mix => @inputs.size
+    :split => @outputs.size
+    :blur | :edges | :cut | :camera => 0
+  }
+
+  @n else if labels > 2 { 3 } else { 2 }
+}
+
+pub fn Written.arguments(self) -> Text { @n.map(n => "={n}") else "" }
 
 // A port's name and its type.
 pub type Socket = (Text, Text)
@@ -21,7 +34,7 @@ pub type Socket = (Text, Text)
 pub fn input_ports(each: Written) -> List<Socket> {
   match each.kind {
     :camera => []
-    :mix => List<Socket>.filled(each.n, ("layer", "image"))
+    :mix => List<Socket>.filled(each.count(), ("layer", "image"))
     :cut => [("source", "image"), ("stencil", "mask")]
     :blur | :split | :edges => [("source", "image")]
   }
@@ -29,7 +42,7 @@ pub fn input_ports(each: Written) -> List<Socket> {
 
 pub fn output_ports(each: Written) -> List<Socket> {
   match each.kind {
-    :split => List<Socket>.filled(each.n, ("layer", "image"))
+    :split => List<Socket>.filled(each.count(), ("layer", "image"))
     :edges => [("stencil", "mask")]
     :blur | :mix | :cut | :camera => [("picture", "image")]
   }
@@ -40,7 +53,9 @@ pub fn catalog() -> Catalog {
   image = PortSpec { name: "picture", type: "image" }
   images = PortSpec { name: "layer", type: "image", count_option: "n" }
   mask = PortSpec { name: "stencil", type: "mask" }
-  options: List<OptionSpec> = [OptionSpec { name: "n", accepts: :integer(0, 3) }]
+  options: List<OptionSpec> = [
+    OptionSpec { name: "n", accepts: :integer(0, 3), default: :integer(2) },
+  ]
 
   var known = Catalog.new()
   known.add(StageSpec { name: "blur", options, inputs: [source], outputs: [image] })
@@ -63,7 +78,7 @@ pub fn write(stages: [Written]) -> (Text, List<Int>) {
 
     for label in each.inputs { text.add("[{label.name}]") }
     offsets.push(text.size)
-    text.add("{each.kind.name}={each.n}")
+    text.add("{each.kind.name}{each.arguments()}")
     for label in each.outputs { text.add("[{label.name}]") }
   }
 
@@ -154,7 +169,7 @@ fn expect_same_plan(plan: Plan, stages: [Written], wired: Wired, offsets: [Int])
   expect origin.sorted() == List.filled_by(offsets.size, at => at)
   for at, stage in plan.stages {
     written = stages[origin[at]]
-    expect stage.name == written.kind.name and stage.integer("n") == written.n
+    expect stage.name == written.kind.name and stage.integer("n") == written.count()
     expect_same_ports(stage.inputs, input_ports(written), written.inputs)
     expect_same_ports(stage.outputs, output_ports(written), written.outputs)
   }
@@ -228,14 +243,15 @@ pub fn plausible_stages(edit rng: random.Rng, most: Int) -> List<Written> {
     kind = Kind.all[rng.below(Kind.all.size)]
     var each = Written {
       kind,
-      n: rng.below(4),
+      n: Count.of(rng.below(6)),  // A third of them aren't written.
       inputs: [],
       outputs: [],
       has_comma: rng.below(4) > 0,
     }
 
-    each.inputs = some_labels(edit rng, input_ports(each).size)
-    each.outputs = some_labels(edit rng, output_ports(each).size)
+    widest = Written { ..each, n: each.n else 3 }
+    each.inputs = some_labels(edit rng, input_ports(widest).size)
+    each.outputs = some_labels(edit rng, output_ports(widest).size)
     each
   })
 }
