@@ -16,6 +16,11 @@ test "$(titles)" = "the picture,mix,"
 test "$(titles 'split[plain],blur=3[soft]')" = "the picture,plain,soft,"
 test "$(titles '[in][in]mix')" = "the picture,mix,"
 
+# Counts that the labels set draw the same picture as written ones.
+"$work/demo" '[in]split=3[a][b][c];[b]blur[d];[a][d][c]mix=3' > "$work/counted"
+test "$(titles '[in]split[a][b][c];[b]blur[d];[a][d][c]mix')" = "the picture,mix,"
+diff "$work/counted" "$work/drawn"
+
 status=0
 "$work/demo" '[in]blur[soft];[sotf]blur' > "$work/printed" || status=$?
 test "$status" = 1

@@ -35,6 +35,12 @@ test "stages with many ports" {
   expect plan.connections.size == size and plan.open_outputs.size == 1
 }
 
+test "stages whose many labels set their counts" {
+  labels = List.filled_by(size, at => "[{at}]").join("")
+  plan = chains.parse(sample.studio(), "split{labels},{labels}mix")
+  expect plan.connections.size == size and plan.stages.all(stage => stage.integer("n") == size)
+}
+
 test "a label that's produced many times" {
   expect chains.parse(sample.studio(), "blur[a];".repeat(size)) fails refusal
     and refusal.places.size == size
@@ -49,6 +55,18 @@ test "a count that the catalog allows can't use up the memory" {
   known.add(StageSpec { name: "split", options: [option], outputs: ports })
   known.add(StageSpec { name: "mix", options: [option], inputs: ports })
   expect chains.parse(known, each("split={count}", "mix={count}", "split")) fails refusal
+    and refusal.reason == :too_many_ports
+}
+
+test "nor can one that's beside a count that the labels might raise" {
+  huge = PortSpec { name: "in", type: "image", count_option: "n" }
+  inputs = List.filled(200, huge) + [PortSpec { ..huge, count_option: "extra" }]
+  option = OptionSpec { name: "n", accepts: :integer(0, Size.largest()), default: :integer(0) }
+  extra = OptionSpec { ..option, name: "extra" }
+
+  var known = Catalog.new()
+  known.add(StageSpec { name: "mix", options: [option, extra], inputs })
+  expect chains.parse(known, "[a]mix={Size.largest()}") fails refusal
     and refusal.reason == :too_many_ports
 }
 
