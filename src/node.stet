@@ -80,53 +80,56 @@ fn raise_counts(stage: StageSpec, call: Call, take bound: List<Setting>) -> List
   for_outputs = needed_count(stage.outputs, bound, call.output_labels)
 
   var settings = bound
-  if for_inputs is some(need) { raise(edit settings, stage.options, need) }
-  if for_outputs is some(need) { raise(edit settings, stage.options, need) }
+  if for_inputs is some(need) {
+    raise(edit settings[need.at], stage.options[need.at], need.count)
+  }
+
+  if for_outputs is some(need) {
+    raise(edit settings[need.at], stage.options[need.at], need.count)
+  }
+
   settings
 }
 
-// The smallest count that gives each label on one side a port. It may be less than the default.
-data Need { option: Str, count: Size }
+// An option's index, and the smallest count that gives each label on one side a port. That may be
+// less than its default.
+data Need { at: Size, count: Size }
 
 fn needed_count(specs: [PortSpec], settings: [Setting], labels: [Word]) -> Need? {
   if labels.is_empty() { return none }
   option = try only_unwritten_count(specs, settings)
+  name = settings[option].name
 
   // The other ports are taken off the labels, since their own total could overflow.
   var left = labels.size, repeats = 0
   for spec in specs {
-    if spec.count_option == option {
+    if spec.count_option == name {
       repeats += 1
     } else {
       left -= min(left, port_count(spec, settings))
     }
   }
 
-  Need { option, count: left.ceil_div(repeats) }
+  Need { at: option, count: left.ceil_div(repeats) }
 }
 
 // Returns none if several unwritten options count these ports, since any choice would be a guess.
-fn only_unwritten_count(specs: [PortSpec], settings: [Setting]) -> Str? {
-  var found: Str? = none
+fn only_unwritten_count(specs: [PortSpec], settings: [Setting]) -> Size? {
+  var found: Size? = none
   for spec in specs {
     name = spec.count_option else continue
-    if not settings.any(setting => setting.name == name and setting.place is none) { continue }
-    if found is some(other) and other != name { return none }
-    found = name
+    option = settings.find_where(each => each.name == name and each.place is none) else continue
+    if found is some(other) and other != option { return none }
+    found = option
   }
 
   found
 }
 
 // A count stops at the most that its option accepts, which leaves `attach` a label to refuse.
-fn raise(edit settings: [Setting], known: [OptionSpec], need: Need) {
-  for at, option in known {
-    if option.name == need.option
-        and option.accepts is :integer(_, high)
-        and settings[at].value is :integer(count)
-        and count < need.count {
-      settings[at].value = :integer(min(need.count, high))
-    }
+fn raise(edit setting: Setting, option: OptionSpec, needed: Size) {
+  if setting.value is :integer(count) and option.accepts is :integer(_, high) and count < needed {
+    setting.value = :integer(min(needed, high))
   }
 }
 
