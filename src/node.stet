@@ -1,4 +1,6 @@
 // Looks a call up in the catalog, to find its settings and its ports.
+part node_proofs
+
 import ./catalog { Catalog, PortSpec, StageSpec }
 import ./options { OptionSpec, Setting }
 import ./refusal { Place, Refusal }
@@ -76,6 +78,12 @@ fn resolve(catalog: Catalog, call: Call, room: Size) -> Node? {
 
 // Raises the counts that weren't written, so that the labels on both sides have ports.
 fn raise_counts(stage: StageSpec, call: Call, take bound: List<Setting>) -> List<Setting> {
+  proved require options.conforms(bound, stage.options)
+  proved require can_count(stage.inputs, bound) and can_count(stage.outputs, bound)
+  claim never panics
+  claim options.conforms(result, stage.options)
+  claim are_raised(stage, call, old bound, result)
+
   for_inputs = needed_count(stage.inputs, bound, call.input_labels)
   for_outputs = needed_count(stage.outputs, bound, call.output_labels)
 
@@ -96,13 +104,26 @@ fn raise_counts(stage: StageSpec, call: Call, take bound: List<Setting>) -> List
 data Need { at: Size, count: Size }
 
 fn needed_count(specs: [PortSpec], settings: [Setting], labels: [Word]) -> Need? {
+  proved require can_count(specs, settings)
+  claim never panics
+  claim if result is some(need) { need.at < settings.size }
+  claim every at, setting in settings {
+    every count: Size {
+      asks_for_more(specs, settings, labels, setting.name, count)
+        == (result is some(need) and need.at == at and count < need.count)
+    }
+  }
+
   if labels.is_empty() { return none }
   option = try only_unwritten_count(specs, settings)
   name = settings[option].name
 
   // The other ports are taken off the labels, since their own total could overflow.
   var left = labels.size, repeats = 0
-  for spec in specs {
+  for at, spec in specs {
+    invariant repeats == specs[..at].count(each => each.count_option == name)
+    invariant left == max(labels.size - ports_if(specs[..at], settings, name, 0), 0)
+
     if spec.count_option == name {
       repeats += 1
     } else {
@@ -110,13 +131,35 @@ fn needed_count(specs: [PortSpec], settings: [Setting], labels: [Word]) -> Need?
     }
   }
 
+  prove specs.any(spec => spec.count_option == name)
+  prove repeats > 0
+  prove every count: Size {
+    ports_if(specs, settings, name, count) == ports_if(specs, settings, name, 0) + count * repeats
+  } by {
+    grows_with_count(specs, settings, name, count)
+  }
+
   Need { at: option, count: left.ceil_div(repeats) }
 }
 
 // Returns none if several unwritten options count these ports, since any choice would be a guess.
 fn only_unwritten_count(specs: [PortSpec], settings: [Setting]) -> Size? {
+  proved require settings.all_distinct(setting => setting.name)
+  claim if result is some(at) { at < settings.size }
+  claim every at, setting in settings {
+    (result == at) == is_only_unwritten(specs, settings, setting.name)
+  }
+
   var found: Size? = none
-  for spec in specs {
+  for at, spec in specs {
+    invariant if found is some(option) {
+      option < settings.size and is_only_unwritten(specs[..at], settings, settings[option].name)
+    } else {
+      every earlier in specs[..at] {
+        if earlier.count_option is some(name) { not is_unwritten(settings, name) }
+      }
+    }
+
     name = spec.count_option else continue
     option = settings.find_where(each => each.name == name and each.place is none) else continue
     if found is some(other) and other != option { return none }
@@ -188,7 +231,7 @@ pub spec fn is_resolved(catalog: Catalog, call: Call, node: Node) -> Bool {
   catalog.get(call.name.text) is some(stage)
     and node.name == call.name
     and node.follows_comma == call.follows_comma
-    and options.are_bound(stage.options, call.arguments, node.settings)
+    and are_settled(stage, call, node.settings)
     and options.conforms(node.settings, stage.options)
     and node.inputs.specs == ports_for(stage.inputs, node.settings)
     and node.outputs.specs == ports_for(stage.outputs, node.settings)
@@ -218,7 +261,7 @@ spec fn blames_this_call(catalog: Catalog, call: Call, room: Int, refusal: Refus
   match refusal.reason {
     :too_many_ports => lacks_room(catalog, call, room) and refusal.places == [call.name.place]
     :too_many_labels => any settings: List<Setting> {
-      options.are_bound(stage.options, call.arguments, settings)
+      are_settled(stage, call, settings)
         and (is_first_extra(refusal.places, call.input_labels, ports_for(stage.inputs, settings))
           or is_first_extra(refusal.places, call.output_labels, ports_for(stage.outputs, settings)))
     }
@@ -228,7 +271,7 @@ spec fn blames_this_call(catalog: Catalog, call: Call, room: Int, refusal: Refus
 
 spec fn lacks_room(catalog: Catalog, call: Call, room: Int) -> Bool {
   catalog.get(call.name.text) is some(stage) and any settings: List<Setting> {
-    options.are_bound(stage.options, call.arguments, settings)
+    are_settled(stage, call, settings)
       and ports_for(stage.inputs, settings).size + ports_for(stage.outputs, settings).size > room
   }
 }
