@@ -135,8 +135,6 @@ fn needed_count(specs: [PortSpec], settings: [Setting], labels: [Word]) -> Need?
   prove repeats > 0
   prove every count: Size {
     ports_if(specs, settings, name, count) == ports_if(specs, settings, name, 0) + count * repeats
-  } by {
-    grows_with_count(specs, settings, name, count)
   }
 
   Need { at: option, count: left.ceil_div(repeats) }

@@ -65,15 +65,6 @@ spec fn can_count(specs: [PortSpec], settings: [Setting]) -> Bool {
     and every spec in specs { has_count(spec, settings) }
 }
 
-proof fn grows_with_count(specs: [PortSpec], settings: [Setting], name: Str, count: Int) {
-  claim ports_if(specs, settings, name, count)
-    == ports_if(specs, settings, name, 0) + count * specs.count(spec => spec.count_option == name)
-
-  if not specs.is_empty() {
-    grows_with_count(specs[..specs.size - 1], settings, name, count)
-  }
-}
-
 // The next three lemmas rule out harm, in terms of the ports that a stage really gets.
 
 pub proof fn written_values_stay(
@@ -103,6 +94,8 @@ pub proof fn labels_that_fit_raise_nothing(
   prove every at, before in bound { identical(settings[at], before) } by {
     if before.value is :integer(start) and settings[at].value is :integer(count) and count > start {
       keeps_its_ports(stage.inputs, bound, at, count - 1)
+
+      // One less would have done for the outputs too, so neither side asked for this count.
       keeps_its_ports(stage.outputs, bound, at, count - 1)
     }
   }
@@ -127,16 +120,13 @@ pub proof fn no_label_is_refused_needlessly(
   claim labels.size <= ports_for(specs, settings).size
     or (stage.options[at].accepts is :integer(_, high) and settings[at].value == :integer(high))
 
-  written_values_stay(stage, call, bound, settings)
   if settings[at].value is :integer(count) {
     prove every spec in specs {
       count_for(spec, settings)
         == if spec.count_option == bound[at].name { count } else { count_for(spec, bound) }
     }
 
-    prove every spec in specs { count_for(spec, settings) >= 0 }
     adds_up(specs, settings)
-    prove ports_if(specs, bound, bound[at].name, count) == ports_for(specs, settings).size
   }
 }
 
@@ -145,11 +135,6 @@ proof fn keeps_its_ports(specs: [PortSpec], settings: [Setting], at: Size, count
   require can_count(specs, settings)
   require at < settings.size and settings[at].value is :integer(start) and start <= count
   claim ports_if(specs, settings, settings[at].name, count) >= ports_for(specs, settings).size
-
-  adds_up(specs, settings)
-  prove every spec in specs {
-    if spec.count_option == settings[at].name { count_for(spec, settings) <= count }
-  }
 }
 
 proof fn adds_up(specs: [PortSpec], settings: [Setting]) {
