@@ -56,7 +56,7 @@ demo/main.stet goes on to run the plan. It declares its picture as `in`, and lea
 |-|-|
 | Register a stage | `catalog.add(StageSpec { … })`, which fails with a `BadStage` if the stage's name is taken, a name can't be spelled, two options share a name, an option doesn't accept its default, or a `count_option` isn't valid |
 | Say what an option accepts | `:integer(low, high)`, `:number(low, high)`, `:flag`, `:choice(words)` or `:text`. An option with no `default` is required |
-| Let an option count ports | `count_option` on a `PortSpec`. That has to be an integer option whose range is within 0 to 2^56 |
+| Let an option count ports | `count_option` on a `PortSpec`. That has to be an integer option whose range is within 0 to 2^56. If it has a default, labels can raise it |
 | Limit a plan's size | `chains.parse(catalog, text, max_ports: 1000)`, which counts the ports of all the stages together. The default is 1,000,000 |
 | Let one type feed another | `catalog.allow("mask", "image")`. Otherwise only equal types fit |
 | Read the plan | `stages`, `connections`, `open_inputs` and `open_outputs`. `plan.input(id)` and `plan.output(id)` return a port, with its `type`, `label` and `peer` |
@@ -77,6 +77,7 @@ If the text comes from strangers:
 |-|-|
 | `blur=2`, `crop=4:3:x=10` | Give options by position, and then by name. A flag is `true`, `false`, `1` or `0` |
 | `[a][b]mix[c]` | Label a stage's first inputs and outputs. An output feeds the input that has its label, wherever that's written. A label with no partner names an open port |
+| `[a][b][c]mix` | Let the labels set a count, as if you'd written `mix=3` |
 | `split[a],blur` | Join neighbors. The unlabeled outputs on the left feed the unlabeled inputs on the right, in order, and any that are left over stay open |
 | `blur;blur` | Begin another chain, and join nothing |
 | `title='a:b'`, `title=a\:b` | Put any of `: , ; [ ] =` or outer spaces in a value. A backslash escapes one character, except between quotes. An empty value is `''` |
@@ -92,6 +93,23 @@ A label that's produced twice is refused, and so is a loop:
     the stages form a loop: mix -> blur -> mix
       [a]mix,blur[a]
          ^^^ ^^^^
+
+## Counts that the labels set
+You needn't write a count if the labels already say it. Both of these stages have a count of 3, though their default is 2:
+
+    [in]split[a][b][c];[b]blur[d];[a][d][c]mix
+
+If a side of a stage has more labels than ports, and just one unwritten option counts ports on that side, that option is raised to the smallest number that gives each of those labels a port. `stage.integer("count")` returns that number, and like a default, the setting has no `place`. All the ports that it counts follow it, on both sides. If both sides raise it, the larger number stands.
+
+| Chain | What happens |
+|-|-|
+| `[a]mix` | The count stays at 2, since fewer labels never lower it |
+| `split=3,mix` | The count of `mix` stays at 2. A neighbor doesn't raise it, and nor do declared entries |
+| `[a][b][c]mix=2` | It's refused at `[c]`, since a written count is never changed |
+| `[a][b][c]mux` | If `mux` counts its inputs by `pictures` and `sounds`, which default to 1, it's refused at `[c]`, since either choice would be a guess |
+| `[a][b][c]mux=sounds=1` | Only `pictures` is left, so it's raised to 2 |
+
+A count is never raised past the most that its option accepts, so the `mix` in the example is refused at its 17th label. An option with no default still has to be written.
 
 ## Your own inputs and outputs
 Declare a list of inputs, of outputs, or both. A side with no list may have any open ports, and one with an empty list may have none. An `Entry` has a `name` and a `type`, and is required unless it `is_optional`. An input that `is_single_use`, such as a pipe, feeds only one port. Entries don't count toward `max_ports`. The search for free entries takes time in proportion to their number times the number of types among the open ports.
@@ -124,7 +142,8 @@ The proofs start from the names, labels, arguments and commas that were read fro
 
 For every plan that `parse` returns:
 - It has each written stage once, after all the stages that feed it. So it has no loop. A written order that's already runnable is kept.
-- Each option has the value that was written for it, or else its default, and that's a value which the option accepts. No positional value comes after a named one.
+- Each option has the value that was written for it, or else its default or the count that the labels raise it to, and that's a value which the option accepts. No positional value comes after a named one.
+- A count is only raised by a side on which it's the one unwritten count, and only as far as those labels need. A written count is never changed, and a stage whose labels already have ports keeps its defaults.
 - A stage has the ports of its catalog entry, in order, with their names and types, and as many of each as its count says. Its written labels are on its first ports.
 - An output and an input are connected exactly when they have the same label, or have none and are paired across a comma. No label is produced twice.
 - Each port is connected once or listed as open, and never both.
@@ -140,6 +159,7 @@ If you declare inputs or outputs:
 
 For every refusal, apart from one for syntax:
 - The chain does have the mistake that the reason names. So a chain that can be read, and has none of those mistakes, is accepted.
+- A side that has just one unwritten count is only refused for too many labels if that count is at the most that its option accepts.
 - The places are the ones involved. For a repeated label, they're all of its uses on the side at fault. For a loop, they're stages that each feed the next and lead back to the first. For ports that don't fit your entries, they're those of all the ports with that mistake, in text order and each once. For an unused entry, it's the end of the text. Otherwise they're the two ports that don't fit, or the stage, label or arguments at fault.
 
 For any text:
@@ -164,4 +184,4 @@ Your own function can call `parse` under `claim never panics`, or under `must on
 - A stage's `integer`, `number`, `flag` and `text`, and that `plan.input` and `plan.output` return the port that has the id.
 - Time and memory.
 
-The tests compare the package with plain models on generated chains and declarations, and the reader with a state machine on short texts. They also read back generated calls, underline every Unicode character, parse chains of 100,000 stages, and attach 100,000 ports to as many entries. From separate projects, scripts run the example above, and prove a caller's own claims about plans and refusals. Another runs the demo.
+The tests compare the package with plain models on generated chains, counts and declarations, and the reader with a state machine on short texts. They also read back generated calls, underline every Unicode character, parse chains of 100,000 stages, raise counts to 100,000, and attach 100,000 ports to as many entries. From separate projects, scripts run the example above, and prove a caller's own claims about plans and refusals. Another runs the demo.
