@@ -138,13 +138,14 @@ The first four are placed at all the ports with that mistake, and the last at th
               ^^^^^^ ^^^^^^
 
 ## What's proved
-The proofs start from the names, labels, arguments and commas that were read from the text, so "written" here means "as it was read".
+The proofs start from the names, labels, arguments and commas that were read from the text, so "written" here means "as it was read". That the text is read correctly is mostly only tested.
 
 For every plan that `parse` returns:
 - It has each written stage once, after all the stages that feed it. So it has no loop. A written order that's already runnable is kept.
-- Each option has the value that was written for it, or else its default or the count that the labels raise it to, and that's a value which the option accepts. No positional value comes after a named one.
-- A count is only raised by a side on which it's the one unwritten count, and only as far as those labels need. A written count is never changed, and a stage whose labels already have ports keeps its defaults.
-- A stage has the ports of its catalog entry, in order, with their names and types, and as many of each as its count says. Its written labels are on its first ports.
+- Each option has the value that was written for it. If none was, it has its default, unless it's a count that the labels raise. It always has a value that it accepts.
+- No positional value comes after a named one.
+- Labels only raise a count if it's the one unwritten count on their side, and only as far as they need. A written count is never changed, and a stage whose labels already have ports keeps its defaults.
+- A stage has the ports that you registered for it, in order, with their names and types, and as many of each as its count says. Its written labels are on its first ports.
 - An output and an input are connected exactly when they have the same label, or have none and are paired across a comma. No label is produced twice.
 - Each port is connected once or listed as open, and never both.
 - Connected ports have compatible types.
@@ -158,18 +159,27 @@ If you declare inputs or outputs:
 - The stages, their order, the connections and the open ports are the same as with nothing declared. A chain that's refused with nothing declared gets the same refusal.
 
 For every refusal, apart from one for syntax:
-- The chain does have the mistake that the reason names. So a chain that can be read, and has none of those mistakes, is accepted.
+- The chain does have the mistake that the reason names. So a chain with valid syntax, and no mistake that a `Reason` names, is accepted.
 - A side that has just one unwritten count is only refused for too many labels if that count is at the most that its option accepts.
-- The places are the ones involved. For a repeated label, they're all of its uses on the side at fault. For a loop, they're stages that each feed the next and lead back to the first. For ports that don't fit your entries, they're those of all the ports with that mistake, in text order and each once. For an unused entry, it's the end of the text. Otherwise they're the two ports that don't fit, or the stage, label or arguments at fault.
+- Its places point at the mistake:
+  - For a label that's produced twice, all the outputs that have it. For one that would feed two inputs, all those inputs.
+  - For a loop, stages that each feed the next and lead back to the first.
+  - For a connection whose types don't fit, its two ports.
+  - For ports that don't fit your entries, all the ports with that mistake, in text order and each place once.
+  - For an unused entry, the end of the text.
+  - Otherwise, the stage, label or arguments at fault.
 
 For any text:
-- Parsing ends, and doesn't panic. Running out of memory isn't covered, so choose a `max_ports` that you can afford.
+- Parsing ends, and doesn't panic. Running out of memory isn't covered. `max_ports` alone doesn't prevent that, so limit the text's length too.
 - A refusal's places are inside the text, as `explain` needs them to be.
 - Each name that's read is the text at its place. Each label's place runs from a `[` to a `]`, and the label has no space, bracket, comma or semicolon.
 
-A catalog takes an entry exactly when it has none of the flaws listed under "Register a stage". Adding an entry or allowing a pair of types changes nothing else.
+When you set up a catalog and a declaration:
+- `catalog.add` succeeds exactly when the stage has none of the flaws in the table's row "Register a stage". Whether a stage's or an option's name can be spelled is decided by a check that's only tested.
+- Adding a stage or allowing a pair of types changes nothing else in the catalog.
+- `Declaration.new` succeeds exactly when no name is empty, is repeated, or has a space, bracket, comma or semicolon. It keeps each list's entries in order. If it fails, the name that it reports does have the flaw that it reports.
 
-`Declaration.new` succeeds exactly when no name is empty, is repeated, or has a space, bracket, comma or semicolon. It keeps each list's entries in order, and a `BadEntry` has a name that does have its flaw.
+A "space" in these rules is an ASCII space, tab, line break or form feed. A label or an entry's name may still hold a no-break space, or another invisible or control character.
 
 The proofs rely on Stet's standard library and its `scan` library, parts of which aren't proved themselves.
 
