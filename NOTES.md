@@ -1,7 +1,7 @@
 # Notes
 
 ## Open questions about the spec
-- **Where is a stage refused if its labels need a larger count than the option accepts?** Rule 7 forbids that count, so it's raised as far as the option allows, and the first label that still has no port is refused. If `mix` takes 1 to 16 inputs, that's the 17th label. The other reading would leave the count at 2 and blame the third.
+None.
 
 ## Rules that must always hold
 1. Each port is connected once or listed as open, and never both.
@@ -40,7 +40,8 @@
 
 ### Counts that labels set
 - If a side of a stage has more labels than ports, and just one unwritten option counts ports on that side, that option is raised from its default to the smallest number that gives each of those labels a port. It's one option however many of the catalog's ports it counts.
-- The option reads as that number, and has no place. All the ports that it counts follow it, on both sides, and count toward `max_ports`.
+- Labels raise a count only as far as its option allows, and the first label that still has no port is refused. If `mix` takes 1 to 16 inputs, that's the 17th label.
+- The option reads as the raised number, and has no place. All the ports that it counts follow it, on both sides, and count toward `max_ports`.
 - If both sides raise the same option, the larger number stands.
 - Only labels raise a count, and not a neighbor across a comma or a declared entry. Fewer labels never lower it.
 - A side whose ports are counted by several unwritten options raises none. Its labels may still use ports that the other side's labels added.
