@@ -18,6 +18,8 @@ None.
 12. Declaring never changes a plan's stages, order or connections, and never gets a chain refused for a mistake that it doesn't have.
 13. A count that I wrote is never changed.
 14. If each of a stage's labels has a port with the written and default counts, nothing is raised. So a chain that needs no raising keeps its plan.
+15. Any text that the package quotes for me is read back as exactly that one value.
+16. A chain that an earlier version accepted is either refused, or has the same stages, values and connections.
 
 ## Other rules
 - A port whose label has no partner isn't one of "the remaining ones". In `blur[out],blur`, the first output stays open under the name `out`, and the second stage's input is open too.
@@ -37,6 +39,11 @@ None.
 - A label that's produced twice is refused at all the outputs that have it, and one that would feed two inputs at all those inputs. A loop is refused at its stages' names, as the data flows, from the one that's written first. If there are several loops, one is reported.
 - `explain` shows a control character, or anything that would take no room, as a space, so that every place gets a caret. It counts a joined emoji as two columns.
 - `Catalog.allow` works in one direction, and two allowed steps don't add up to a third.
+
+### Values
+- A quote, a line break or a backslash that README.md rules out is a syntax mistake, placed at the first such character alone. For a closing quote or a backslash, that's the quote or the backslash, and not what follows it. The message says what to write instead.
+- A backslash may escape any ASCII space: a space, tab, line feed, carriage return or form feed. It escapes one character, so a carriage return and a line feed need one each.
+- A backslash that ends the text is refused at the text's end, and a quote that's never closed from there to the end.
 
 ### Counts that labels set
 - If a side of a stage has more labels than ports, and just one unwritten option counts ports on that side, that option is raised from its default to the smallest number that gives each of those labels a port. It's one option however many of the catalog's ports it counts.

@@ -80,9 +80,23 @@ If the text comes from strangers:
 | `[a][b][c]mix` | Let the labels set a count, as if you'd written `mix=3` |
 | `split[a],blur` | Join neighbors. The unlabeled outputs on the left feed the unlabeled inputs on the right, in order, and any that are left over stay open |
 | `blur;blur` | Begin another chain, and join nothing |
-| `title='a:b'`, `title=a\:b` | Put any of `: , ; [ ] =` or outer spaces in a value. A backslash escapes one character, except between quotes. An empty value is `''` |
+| `title='a:b'`, `title=a\:b` | Put any of `: , ; [ ] =`, a line break or outer spaces in a value. Nothing is special between single quotes. An empty value is `''` |
+| `title=it\'s`, `title='it'\''s'` | Put a single quote in a value |
 
 Spaces and line breaks may go between tokens. The names of stages and options have ASCII letters, digits, `_`, `-` and `.`. A label can have anything but spaces, brackets, commas and semicolons.
+
+So that a value can't swallow stages or lose characters by accident, these are refused:
+
+| Mistake | As in | Write |
+|-|-|-|
+| A single quote that opens anywhere but at the value's start, or directly after `\'` | `title=it's` | `title=it\'s` |
+| A closing quote that's followed by anything but `\'`, or any spaces and the value's end | `title='it's'` | `title='it'\''s'` |
+| A line feed or carriage return inside a value, unless it's quoted or escaped | `title=Hello`, with `blur` on the next line | `title=Hello,` |
+| A backslash, outside quotes, before anything but one of `: , ; [ ] = ' " \`, a space, a tab or a line break | `title=C\:\temp` | `title='C:\temp'` or `title=C\:\\temp` |
+
+The text can't show two other slips, so they're accepted:
+- `title=Hello blur=2` lacks a comma, and is one stage whose words are `Hello blur=2`.
+- `title=Draft [2]` has the words `Draft`, and labels its output `2`. To keep the brackets, write `title='Draft [2]'`.
 
 A label that's produced twice is refused, and so is a loop:
 

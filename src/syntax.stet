@@ -24,6 +24,9 @@ pub data Call {
 }
 
 const spaces = ascii_set_where(c => c.is_space())
+const line_breaks = ascii_set("\n\r")
+const value_ends = ascii_set(":,;[]")
+const escapable = ascii_set_where(c => c.is_space() or `:,;[]='"\`.bytes.has(c))
 const name_bytes = ascii_set_where(c => c.is_letter() or c.is_digit() or c is '_' | '-' | '.')
 
 // A label can't hold a separator or a space, so that a missing "]" is reported where it happens.
@@ -154,8 +157,9 @@ fn read_argument(edit input: Scanner) -> Argument {
   Argument { name, place: Place { start, end: value.place.end }, value }
 }
 
-// A value is any mix of plain characters, 'quoted runs' and characters escaped by a backslash.
-// Plain whitespace at either end isn't part of it.
+// A value has plain characters, characters escaped by a backslash and 'quoted runs'. Plain
+// whitespace at either end isn't part of it. What's refused here could otherwise swallow the next
+// stages or lose a character with no warning, as an apostrophe or a Windows path would.
 fn read_value(edit input: Scanner) -> Word {
   proved require is_reading(input, input.text)
   claim if succeeds { result.place.end <= input.text.size }
@@ -163,38 +167,59 @@ fn read_value(edit input: Scanner) -> Word {
   claim if fails refusal { is_mistake_in(input.text, refusal) }
 
   start = token_start(edit input)
-  var text = "", end = start
+  var text = "", end = start, may_quote = true
   loop {
     invariant end <= input.text.size
 
+    gap_start = input.offset()
     gap: Text = input.eat_while(spaces)
     at = input.offset()
-    c = input.peek() else break
-    if c is ':' | ',' | ';' | '[' | ']' { break }
+    if is_at_value_end(input) { break }
+    if gap.find_in(line_breaks) is some(offset) { fail misplaced(gap_start + offset, :line_break) }
 
-    _ = input.next()
+    c = input.next() else panic("the value hasn't ended")
     text.add(gap)
     match c {
-      '\'' => {
-        text.add(input.eat_until('\''))
-        if not input.eat("'") {
-          fail mistake(at, input.offset(), "this quote is never closed")
-        }
-      }
+      '\'' if may_quote and gap.is_empty() => text.add(read_quoted(edit input, at))
+      '\'' => fail misplaced(at, :opening_quote)
       '\\' => {
-        escaped = input.next() else fail expected(input, "a character after the backslash")
-        text.push_char(escaped)
+        escaped = input.peek_byte() else fail expected(input, "a character after the backslash")
+        if not escapable.has(escaped) { fail misplaced(at, :backslash) }
+        _ = input.next()
+        text.push_char(Char(escaped))
       }
       else => text.push_char(c)
     }
 
     end = input.offset()
+    may_quote = input.text_since(at) == `\'`
   }
 
   // An empty value has to be written '', since a bare one is more likely an unset shell variable.
   if end == start { fail expected(input, "a value") }
   Word { text, place: Place { start, end } }
 }
+
+// Reads on from an opening quote, and returns what's between it and the closing one.
+fn read_quoted(edit input: Scanner, opened_at: Size) -> Text {
+  proved require is_reading(input, input.text) and opened_at <= input.offset()
+  claim is_reading(input, old input.text) and input.offset() >= old input.offset()
+  claim if fails refusal { is_mistake_in(input.text, refusal) }
+
+  text: Text = input.eat_until('\'')
+  at = input.offset()
+  if not input.eat("'") { fail mistake(opened_at, at, "this quote is never closed") }
+
+  var ahead = copy input
+  ahead.skip_while(spaces)
+  if not (input.rest.starts_with(`\'`) or is_at_value_end(ahead)) {
+    fail misplaced(at, :closing_quote)
+  }
+
+  text
+}
+
+fn is_at_value_end(input: Scanner) -> Bool { value_ends.has(input.peek_byte() else return true) }
 
 // Nothing is special between quotes, so only a quote has to be taken outside them and escaped.
 pub fn quote(value: Str) -> Text { "'{value.replace("'", `'\''`)}'" }
@@ -225,6 +250,19 @@ fn expected(input: Scanner, wanted: Str) -> Refusal {
   start = input.offset()
   mistake(start, start + (input.peek()?.utf8_size() else 0), "expected {wanted}")
 }
+
+// A character that can't be where it is in a value.
+type Stray = opening_quote | closing_quote | line_break | backslash
+
+table advice(stray: Stray) -> Str {
+  :opening_quote => `a quote can't open here: write \' to keep it, or quote the whole value`
+  :closing_quote => `this quote closes too soon: write '\'' to keep it, or end the value here`
+  :line_break    => "a value can't span lines: put ',' or ';' before a stage, or quote the value"
+  :backslash     => `this backslash escapes nothing: write \\ to keep it, or quote the value`
+}
+
+// Each stray character takes one byte.
+fn misplaced(at: Size, stray: Stray) -> Refusal { mistake(at, at + 1, advice(stray)) }
 
 fn mistake(start: Size, end: Size, take message: Text) -> Refusal {
   Refusal { reason: :syntax, message, places: [Place { start, end }] }

@@ -37,7 +37,7 @@ expect arguments("f=eq(x=1)") == "<eq(x=1)>"
 expect arguments("f= two  words :' kept '") == "<two  words>< kept >"
 expect arguments("f=\u{a0}é\u{2003}") == "<\u{a0}é\u{2003}>"
 expect arguments(`f='a=b':a\=b:''`) == "<a=b><a=b><>"
-expect arguments(`f='[a:b],c;\':it\'s\ :\é`) == `<[a:b],c;\><it's ><é>`
+expect arguments(`f='[a:b],c;\':it\'s\ :é`) == `<[a:b],c;\><it's ><é>`
 
 expect complaint("") == "expected a stage's name (at offset 0)"
 expect complaint("a,") == "expected a stage's name (at offset 2)"
@@ -53,8 +53,24 @@ expect complaint("a[x y]") == "expected ']' (at offset 4)"
 expect complaint("a=") == "expected a value (at offset 2)"
 expect complaint("a=1: :2") == "expected a value (at offset 5)"
 expect complaint("a=b=[x]") == "expected a value (at offset 4)"
-expect complaint("a=x'y,b") == "this quote is never closed (at offset 3)"
+expect complaint("a='y,b") == "this quote is never closed (at offset 2)"
 expect complaint(`a=x\`) == "expected a character after the backslash (at offset 4)"
+
+// These say what to write instead.
+expect complaint("a=x'y,b")
+  == `a quote can't open here: write \' to keep it, or quote the whole value (at offset 3)`
+
+expect complaint("a='x'y'")
+  == `this quote closes too soon: write '\'' to keep it, or end the value here (at offset 4)`
+
+expect complaint(each("a=x\nb", "a=x\rb"))
+  == "a value can't span lines: put ',' or ';' before a stage, or quote the value (at offset 3)"
+
+expect complaint(`a=\é`)
+  == `this backslash escapes nothing: write \\ to keep it, or quote the value (at offset 2)`
+
+// What may follow a backslash.
+const special = ":,;[]='\"\\ \t\n\r\u{c}"
 
 // These three try each ASCII character, against the lists in README.md.
 test "a label can have anything but spaces, brackets, commas and semicolons" {
@@ -73,11 +89,17 @@ test "a label can have anything but spaces, brackets, commas and semicolons" {
 test "a character stands for itself in a value, unless it's special and isn't escaped" {
   for byte in 0..128 {
     c = Char(u8(byte))
-    expect arguments(`f=\` + "{c}") == "<{c}>"
+    if special.contains("{c}") {
+      expect arguments(`f=\` + "{c}") == "<{c}>"
+    } else {
+      expect read_calls(`f=\` + "{c}") fails refusal
+        and refusal.places == [Place { start: 2, end: 3 }]
+    }
+
     if c != '\'' { expect arguments("f='{c}'") == "<{c}>" }
 
     is_plain = (arguments("f=a{c}b") == "<a{c}b>") catch _ { false }
-    expect is_plain == not `:,;[]='\`.bytes.has(u8(byte))
+    expect is_plain == not ":,;[]='\\\n\r".bytes.has(u8(byte))
   }
 }
 
@@ -159,8 +181,9 @@ fn Writer.argument(edit self, draft: DraftArgument) -> Argument {
   name = draft.name.map(each => @name(each))
   if name is not none { _ = @token("=") }
 
-  // Every character is escaped but the first and the last, which are there to meet the gaps.
-  escaped = draft.value.char_list().map(c => "\\{c}").join("")
+  // Every character that can be is escaped. The parentheses are there to meet the gaps.
+  escaped =
+    draft.value.char_list().map(c => if special.contains("{c}") { "\\{c}" } else { "{c}" }).join("")
   value = Word { text: "({draft.value})", place: @token("({escaped})") }
   Argument { name, place: Place { start, end: value.place.end }, value }
 }
