@@ -35,6 +35,12 @@ expect words(each(`title=it\'s`, `title='it'\''s'`)) == "it's"
 expect words(each(`title='C:\temp'`, `title=C\:\\temp`)) == `C:\temp`
 expect words(each("title='a\nb'", "title=a\\\nb")) == "a\nb"
 
+expect words(`title="12:30"`) == "syntax 6-7"
+expect words(`title=a:font="b"`) == "syntax 13-14"
+expect words(`title='"12:30"'`) == `"12:30"`
+expect words(`title=\"hi"`) == `"hi"`
+expect words(`title=12" ruler`) == `12" ruler`
+
 test "spaces and line breaks may surround a value" {
   plan = parse("title=Hello ,\nblur")
   expect plan.stages.size == 2 and plan.stages[0].text("words") == "Hello"
