@@ -2,7 +2,7 @@
 import /src/syntax
 
 // "a" stands for the characters of a name, and "(" for those that are never special.
-const alphabet = "a([],;=:'\\ \n"
+const alphabet = "a([],;=:'\"\\ \n"
 
 // What has just been read.
 type State =
@@ -58,6 +58,7 @@ table step(state: State, c: u8) -> State? {
   :backslash                               | _                            => :value
   :start_of_argument or :start_of_value    | ' '                          => state
   :start_of_argument or :start_of_value    | '[' or ',' or ';' or ':'     => none
+  :start_of_argument or :start_of_value    | '"'                          => none
   _                                        | ']'                          => none
   _                                        | '['                          => :output_bracket
   _                                        | ','                          => :start_of_call

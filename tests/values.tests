@@ -85,6 +85,11 @@ test "whatever is typed between two letters is kept, or the chain is refused" {
   }
 }
 
+test "nothing that's put in double quotes is accepted, wherever the value is" {
+  before = each("f=", "f= ", "f=a:", "f=key=", "f='a':key=\n")
+  for inside in all_texts("a'\"\\,:=[] ", 3) { expect values("{before}\"{inside}\"") is none }
+}
+
 // Reads a value as a shell would, where a quote can open anywhere and a backslash escapes anything.
 fn unquoted(typed: Str) -> Text {
   var value = "", is_quoted = false, is_escaped = false
