@@ -91,6 +91,7 @@ So that a value can't swallow stages or lose characters by accident, these are r
 |-|-|-|
 | A single quote that opens anywhere but at the value's start, or directly after `\'` | `title=it's` | `title=it\'s` |
 | A closing quote that's followed by anything but `\'`, or any spaces and the value's end | `title='it's'` | `title='it'\''s'` |
+| A bare `"` at a value's start. Later in a value, it's an ordinary character | `title="12:30"` | `title='12:30'` |
 | A line feed or carriage return inside a value, unless it's quoted or escaped | `title=Hello`, with `blur` on the next line | `title=Hello,` |
 | A backslash, outside quotes, before anything but one of `: , ; [ ] = ' " \`, a space, a tab or a line break | `title=C\:\temp` | `title='C:\temp'` or `title=C\:\\temp` |
 

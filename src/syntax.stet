@@ -182,6 +182,7 @@ fn read_value(edit input: Scanner) -> Word {
     match c {
       '\'' if may_quote and gap.is_empty() => text.add(read_quoted(edit input, at))
       '\'' => fail misplaced(at, :opening_quote)
+      '"' if at == start => fail misplaced(at, :double_quote)
       '\\' => {
         escaped = input.peek_byte() else fail expected(input, "a character after the backslash")
         if not escapable.has(escaped) { fail misplaced(at, :backslash) }
@@ -252,11 +253,12 @@ fn expected(input: Scanner, wanted: Str) -> Refusal {
 }
 
 // A character that can't be where it is in a value.
-type Stray = opening_quote | closing_quote | line_break | backslash
+type Stray = opening_quote | closing_quote | double_quote | line_break | backslash
 
 table advice(stray: Stray) -> Str {
   :opening_quote => `a quote can't open here: write \' to keep it, or quote the whole value`
   :closing_quote => `this quote closes too soon: write '\'' to keep it, or end the value here`
+  :double_quote  => `double quotes don't quote: use single quotes, or write \" to keep it`
   :line_break    => "a value can't span lines: put ',' or ';' before a stage, or quote the value"
   :backslash     => `this backslash escapes nothing: write \\ to keep it, or quote the value`
 }

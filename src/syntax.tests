@@ -63,6 +63,9 @@ expect complaint("a=x'y,b")
 expect complaint("a='x'y'")
   == `this quote closes too soon: write '\'' to keep it, or end the value here (at offset 4)`
 
+expect complaint(`a="x"`)
+  == `double quotes don't quote: use single quotes, or write \" to keep it (at offset 2)`
+
 expect complaint(each("a=x\nb", "a=x\rb"))
   == "a value can't span lines: put ',' or ';' before a stage, or quote the value (at offset 3)"
 
