@@ -80,6 +80,20 @@ test "ports go by their written order, even when their stages move" {
   expect parse("[a][in]mix;[in]blur[a]").attached_inputs.ports_of("in") == [id(1, 1), id(0, 0)]
 }
 
+// Says where a chain's outputs go, if it has a main output and a spare one.
+fn with_a_spare(text: Str) -> Text {
+  attached(parse(text, outputs: [image("out"), optional(image("spare"))]))
+    .trim_prefix("in>split.0 ")
+}
+
+expect with_a_spare(each("split,blur", "split[a];[a]blur")) == "split.1>spare blur.0>out"
+expect with_a_spare("split,threshold") == "split.1>spare threshold.0>out"
+expect with_a_spare("split") == "split.0>out split.1>spare"
+expect with_a_spare("split[out],blur") == "split.0>out blur.0>spare"
+
+expect attached(parse("split,threshold", outputs: [image("out"), mask("m")]))
+  == "in>split.0 split.1>out threshold.0>m"
+
 test "with nothing declared, a typo is just an open port" {
   text = "[in]blur[soft];[sotf]blur"
   plan = parse(text, none, none)
@@ -152,6 +166,9 @@ expect refused("[in]blur[soft];[sotf]blur")
 
 expect refused("blur;blur")
   == "unattached_port 5-9: an input of blur has nothing to attach to (declared inputs: in)"
+
+expect refused("split,blur")
+  == "unattached_port 0-5: an output of split has nothing to attach to (declared outputs: out)"
 
 expect refused("blur", outputs: [])
   == "unattached_port 0-4: an output of blur has nothing to attach to (declared outputs: none)"
