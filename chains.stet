@@ -95,6 +95,9 @@ pub fn parse(
       and misfits.has_none(known, declared, result, :label_on_wrong_side)
   }
 
+  // The caller's main output doesn't get a picture that skipped the chain's last stages.
+  claim if succeeds { plan.favors_final_outputs(known, declared, result) }
+
   // A chain is only refused for a mistake that it has, so one that has none is accepted.
   claim if fails refusal and syntax.read_calls(text) returns calls {
     meaning.is_refusal_for(known, calls, max_ports, refusal)

@@ -16,6 +16,10 @@ pub spec fn has_peer(stages: [Stage], side: Side, id: PortId, peer: PortId?) -> 
   has_port(stages, side, id) and stages[id.stage].ports(side)[id.port].peer == peer
 }
 
+pub spec fn feeds_another(stage: Stage) -> Bool {
+  any output in stage.outputs { output.peer is not none }
+}
+
 pub spec fn is_wired(stages: [Stage]) -> Bool {
   is_paired(stages) and honors_labels(stages) and produces_labels_once(stages)
 }

@@ -68,10 +68,21 @@ fn attach(edit spots: [Spot], lists: Lists) {
     }
   }
 
-  for must_be_exact in [true, false] {
+  for (is_first_round, must_be_exact) in [
+    (true, true),
+    (true, false),
+    (false, true),
+    (false, false),
+  ] {
     for at in 0..spots.size {
       spot = copy spots[at]
       if not spot.is_open or spot.label() is not none or spot.entry is not none { continue }
+
+      feeds_another = spots.any(other => {
+        other.side is :output and other.end.stage == spot.end.stage and not other.is_open
+      })
+
+      if is_first_round and spot.side is :output and feeds_another { continue }
 
       free = lists.on(spot.side).filter(entry => {
         not spots.any(other => other.label() == entry.name or other.entry == entry.name)
