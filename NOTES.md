@@ -20,6 +20,7 @@ None.
 14. If each of a stage's labels has a port with the written and default counts, nothing is raised. So a chain that needs no raising keeps its plan.
 15. Any text that the package quotes for me is read back as exactly that one value.
 16. A chain that an earlier version accepted is either refused, or has the same stages, values and connections.
+17. An unlabeled output of a stage that feeds another never takes an entry from an unlabeled output of a stage that feeds none.
 
 ## Other rules
 - A port whose label has no partner isn't one of "the remaining ones". In `blur[out],blur`, the first output stays open under the name `out`, and the second stage's input is open too.
@@ -59,6 +60,7 @@ None.
 - An entry is required unless it's marked optional. An input may be marked single-use. An output always is, so marking one changes nothing.
 - An entry's name that no label could spell, or that appears twice, even across the lists, is the caller's mistake. It's reported by name before any chain string is read. If there are several, it's the first, inputs before outputs.
 - A labeled open port goes to the entry of its name. Then each unlabeled one, in written order, takes the first free entry of exactly its type. Then each that's left takes the first free entry that's compatible, in the direction that the data flows. An entry is free if no label names it and no port has taken it.
+- The unlabeled outputs of stages that feed no other stage take both of those steps first, and then the other unlabeled outputs take them. A stage feeds another if any of its outputs is connected, by a label or a comma. Inputs all choose together.
 - An unlabeled port doesn't prefer a required entry to an optional one, since the caller chooses their order. With the inputs `logo` (optional) and `in` (required), in that order, `blur` takes `logo` and is refused for leaving `in` unused.
 - An attached port is still listed as open. An entry's ports are listed in written order, and the unused entries of each side in declared order.
 - The first of these that applies is reported:

@@ -134,6 +134,8 @@ The stages are connected and ordered as usual. Then the open ports on each decla
 2. Each unlabeled port, in written order, takes the first free entry of exactly its type. An entry is free if no label names it and no port has taken it.
 3. Each that's left, in written order, takes the first free entry that's compatible, in the direction that the data flows.
 
+Outputs take steps 2 and 3 in two rounds: first those of stages that feed no other stage, and then the leftovers. So with the outputs `out` and `spare`, `split,blur` gives `out` the blurred picture, and `spare` split's second output.
+
 No other pairing is searched for, so list required entries before optional ones of the same type.
 
 If a chain has no other mistake, it's refused for the first of these that applies:
@@ -168,7 +170,8 @@ For every plan that `parse` returns:
 - There are at most `max_ports` ports.
 
 If you declare inputs or outputs:
-- Every open port on a declared side is attached to exactly one entry of a compatible type. A labeled port has the entry that it names, and an unlabeled one has the entry that the three steps above give it. No other port is attached.
+- Every open port on a declared side is attached to exactly one entry of a compatible type. A labeled port has the entry that it names, and an unlabeled one has the entry that the steps and rounds above give it. No other port is attached.
+- An unlabeled output of a stage that feeds no other never loses an entry to an unlabeled leftover. If it fits the entry that a leftover gets, it has one that's declared earlier or is a closer match for its type.
 - Every required entry is used, no output or single-use input is used twice, and no label names an entry of the other side.
 - `ports_of` lists just an entry's own ports, in written order, and `unused` just the entries that have none, in declared order.
 - The stages, their order, the connections and the open ports are the same as with nothing declared. A chain that's refused with nothing declared gets the same refusal.

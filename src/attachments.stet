@@ -2,9 +2,9 @@
 import ./catalog { Catalog }
 import ./declaration { Declaration, Entries }
 import ./node { Side }
-import ./pairing
+import ./pairing { Candidate }
 import ./rules
-import ./stage { Port, PortId, Stage }
+import ./stage { PortId, Stage }
 
 // If the side isn't declared, nothing is attached and nothing is unused.
 pub type Attachments {
@@ -38,7 +38,15 @@ pub fn attach(
   claim follows_the_pairing(catalog, declared, stages, side, open, result)
 
   entries = declared.entries(side) else return Attachments {}
-  ports = open.map(id => stages[id.stage].ports(side)[id.port])
+  feeds_another = stages.map(each => each.outputs.any(output => output.peer is not none))
+  ports = open.map(id => {
+    port = stages[id.stage].ports(side)[id.port]
+    Candidate {
+      type: port.type,
+      label: port.label,
+      is_leftover: side is :output and feeds_another[id.stage],
+    }
+  })
 
   record(open, entries, pairing.pair(catalog, side, ports, entries))
 }
@@ -104,11 +112,19 @@ pub spec fn follows_the_pairing(
       pairing.is_pairing(
         catalog,
         side,
-        open.map(id => stages[id.stage].ports(side)[id.port]),
+        open.map(id => candidate(stages, side, id)),
         entries,
         choices,
       ) and records(found, open, entries, choices)
     }
+}
+
+spec fn candidate(stages: [Stage], side: Side, id: PortId) -> Candidate {
+  require rules.has_port(stages, side, id)
+
+  port = stages[id.stage].ports(side)[id.port]
+  is_leftover = side is :output and rules.feeds_another(stages[id.stage])
+  Candidate { type: port.type, label: port.label, is_leftover }
 }
 
 spec fn records(found: Attachments, open: [PortId], entries: Entries, choices: [Size?]) -> Bool {

@@ -230,7 +230,7 @@ spec fn has_a_fitting_entry(
   port = port_at(plan, side, id)
   plan.attached(side).entry_of(id) is some(name)
     and entries.get(name) is some(entry)
-    and pairing.can_flow(catalog, side, port, entry)
+    and pairing.can_flow(catalog, side, port.type, entry)
     and (port.label is none or port.label == name)
 }
 
@@ -305,8 +305,8 @@ spec fn has_mistake(
     :label_on_wrong_side => any other: Side {
       other != side and declared.get(other, label) is not none
     }
-    :incompatible_entry =>
-      declared.get(side, label) is some(entry) and not pairing.can_flow(catalog, side, port, entry)
+    :incompatible_entry => declared.get(side, label) is some(entry)
+      and not pairing.can_flow(catalog, side, port.type, entry)
     :single_use_shared => side is :input
       and declared.get(:input, label) is some(entry)
       and entry.is_single_use

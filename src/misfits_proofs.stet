@@ -33,7 +33,7 @@ proof fn has_its_own_entry(
       and if port_at(plan, side, id).label is some(label) {
         label == name
       } else {
-        pairing.can_flow(catalog, side, port_at(plan, side, id), entry)
+        pairing.can_flow(catalog, side, port_at(plan, side, id).type, entry)
           and every other: PortId { other == id or plan.attached(side).entry_of(other) != name }
       }
   } by {

@@ -2,20 +2,32 @@
 import ./catalog { Catalog }
 import ./declaration { Entries, Entry }
 import ./node { Side }
-import ./stage { Port }
+
+// An open port that needs an entry. A leftover is an output of a stage that feeds another.
+pub data Candidate { type: Text, label: Text?, is_leftover: Bool }
 
 // Returns the position of each port's entry, or none if there's no entry for it. The ports are the
 // open ones of one side, in written order.
-pub fn pair(catalog: Catalog, side: Side, ports: [Port], entries: Entries) -> List<Size?> {
+pub fn pair(catalog: Catalog, side: Side, ports: [Candidate], entries: Entries) -> List<Size?> {
   claim is_pairing(catalog, side, ports, entries, result)
   claim never panics
   claim terminates
 
   var choices: List<Size?> = ports.map(port => entries.position(try port.label))
-  take_free(edit choices, ports, entries, (port_type, entry_type) => port_type == entry_type)
-  take_free(edit choices, ports, entries, (port_type, entry_type) => {
-    fits(catalog, side, port_type, entry_type)
-  })
+
+  // The leftovers choose last, so that the main output gets what the whole chain made.
+  for leftovers in [false, true] {
+    take_free(
+      edit choices,
+      ports,
+      entries,
+      leftovers,
+      (port_type, entry_type) => port_type == entry_type,
+    )
+    take_free(edit choices, ports, entries, leftovers, (port_type, entry_type) => {
+      fits(catalog, side, port_type, entry_type)
+    })
+  }
 
   choices
 }
@@ -28,14 +40,21 @@ pub fn fits(catalog: Catalog, side: Side, port_type: Str, entry_type: Str) -> Bo
   }
 }
 
-// Gives each unlabeled port that has no entry yet the first free one whose type suits it.
-fn take_free(edit choices: [Size?], ports: [Port], entries: Entries, suits: fn(Str, Str) -> Bool) {
+// Gives each unlabeled port that has no entry yet the first free one whose type suits it. It
+// serves either just the leftovers, or just the others.
+fn take_free(
+  edit choices: [Size?],
+  ports: [Candidate],
+  entries: Entries,
+  leftovers: Bool,
+  suits: fn(Str, Str) -> Bool,
+) {
   proved require choices.size == ports.size
   proved require every choice in choices {
     if choice is some(at) { at < entries.size }
   }
 
-  claim has_taken_turns(old choices, choices, ports, entries, suits, ports.size)
+  claim has_taken_turns(old choices, choices, ports, entries, leftovers, suits, ports.size)
 
   var is_free = List.filled(entries.size, true)
   for choice in choices {
@@ -49,13 +68,15 @@ fn take_free(edit choices: [Size?], ports: [Port], entries: Entries, suits: fn(S
       is_free[at] == not any choice in choices { choice == at }
     }
 
-    invariant has_taken_turns(old choices, choices, ports, entries, suits, index)
+    invariant has_taken_turns(old choices, choices, ports, entries, leftovers, suits, index)
     invariant every type, end in resume_at {
       end <= entries.size
         and every at in 0..end { not (is_free[at] and suits(type, entries.value_at(at).type)) }
     }
 
-    if port.label is not none or choices[index] is not none { continue }
+    if port.is_leftover != leftovers or port.label is not none or choices[index] is not none {
+      continue
+    }
 
     var at = resume_at.get(port.type) else 0
     while at < entries.size and not (is_free[at] and suits(port.type, entries.value_at(at).type)) {
@@ -77,10 +98,10 @@ fn take_free(edit choices: [Size?], ports: [Port], entries: Entries, suits: fn(S
 
 // The claims above are written in terms of these definitions.
 
-// The data can flow between this port and this entry.
-pub spec fn can_flow(catalog: Catalog, side: Side, port: Port, entry: Entry) -> Bool {
-  (side is :input and catalog.is_compatible(entry.type, port.type))
-    or (side is :output and catalog.is_compatible(port.type, entry.type))
+// The data can flow between a port of this type and this entry.
+pub spec fn can_flow(catalog: Catalog, side: Side, port_type: Str, entry: Entry) -> Bool {
+  (side is :input and catalog.is_compatible(entry.type, port_type))
+    or (side is :output and catalog.is_compatible(port_type, entry.type))
 }
 
 // A labeled port has the entry of its name, if there is one. An unlabeled port has a compatible
@@ -88,7 +109,7 @@ pub spec fn can_flow(catalog: Catalog, side: Side, port: Port, entry: Entry) -> 
 pub spec fn is_pairing(
   catalog: Catalog,
   side: Side,
-  ports: [Port],
+  ports: [Candidate],
   entries: Entries,
   choices: [Size?],
 ) -> Bool {
@@ -100,7 +121,7 @@ pub spec fn is_pairing(
       if port.label is some(label) {
         choices[index] == entries.position(label)
       } else if choices[index] is some(at) {
-        can_flow(catalog, side, port, entries.value_at(at)) and is_only_taker(choices, index)
+        can_flow(catalog, side, port.type, entries.value_at(at)) and is_only_taker(choices, index)
       } else {
         true
       }
@@ -108,7 +129,7 @@ pub spec fn is_pairing(
     and every index, port in ports {
       every at in 0..entries.size {
         if port.label is none
-            and can_flow(catalog, side, port, entries.value_at(at))
+            and can_flow(catalog, side, port.type, entries.value_at(at))
             and prefers(port, entries, at, choices[index]) {
           any rival, choice in choices {
             choice == at and outranks(ports, rival, index, entries.value_at(at))
@@ -124,7 +145,7 @@ spec fn is_only_taker(choices: [Size?], index: Int) -> Bool {
 }
 
 // An entry of exactly the port's type is best, and between equals the one that's declared first.
-spec fn prefers(port: Port, entries: Entries, at: Int, choice: Size?) -> Bool {
+spec fn prefers(port: Candidate, entries: Entries, at: Int, choice: Size?) -> Bool {
   require 0 <= at < entries.size
     and (choice is none or choice is some(held) and held < entries.size)
 
@@ -133,26 +154,33 @@ spec fn prefers(port: Port, entries: Entries, at: Int, choice: Size?) -> Bool {
   if is_exact == (entries.value_at(chosen).type == port.type) { at < chosen } else { is_exact }
 }
 
-// A label has most right to an entry, then a port of exactly its type, and then the earlier port.
-spec fn outranks(ports: [Port], rival: Int, index: Int, entry: Entry) -> Bool {
+// A label has most right to an entry, then a port that isn't a leftover, then a port of exactly its
+// type, and then the earlier port.
+spec fn outranks(ports: [Candidate], rival: Int, index: Int, entry: Entry) -> Bool {
   require 0 <= rival < ports.size and 0 <= index < ports.size
 
+  if ports[rival].label is not none { return true }
+  if ports[rival].is_leftover != ports[index].is_leftover { return ports[index].is_leftover }
+
   is_exact = ports[rival].type == entry.type
-  ports[rival].label is not none
-    or if is_exact == (ports[index].type == entry.type) { rival < index } else { is_exact }
+  if is_exact == (ports[index].type == entry.type) { rival < index } else { is_exact }
 }
 
 // Each of the first ports that needed an entry took the first suitable one that was free by then.
 spec fn has_taken_turns(
   before: [Size?],
   after: [Size?],
-  ports: [Port],
+  ports: [Candidate],
   entries: Entries,
+  leftovers: Bool,
   suits: fn(Str, Str) -> Bool,
   done: Int,
 ) -> Bool {
   before.size == ports.size and after.size == ports.size and every index, port in ports {
-    if index >= done or port.label is not none or before[index] is not none {
+    if index >= done
+        or port.is_leftover != leftovers
+        or port.label is not none
+        or before[index] is not none {
       after[index] == before[index]
     } else {
       (if after[index] is some(at) {

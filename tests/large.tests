@@ -101,6 +101,14 @@ test "many unlabeled ports, whose entries come after many that don't suit them" 
   expect plan.attached_outputs.entry_of(plan.open_outputs[quarter]) == "o{quarter}"
 }
 
+test "many leftover outputs, of a stage that only feeds another after many labels" {
+  labels = List.filled_by(size / 2, at => "[out{size - 1 - at}]").join("")
+  declared = Declaration.new(outputs: entries("out", "image", size))
+  plan = chains.parse(sample.studio(), "split={size}{labels},blur", declared: declared)
+  expect plan.attached_outputs.entry_of(plan.open_outputs[size - 1]) == "out0"
+  expect plan.attached_outputs.entry_of(plan.open_outputs[size / 2]) == "out1"
+}
+
 test "many labeled ports, with an entry each or one between them" {
   text = List.filled_by(size, at => "[in0]blur[out{size - 1 - at}]").join(";")
   declared = Declaration.new(entries("in", "image", 1), entries("out", "image", size))
