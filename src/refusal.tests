@@ -54,6 +54,12 @@ test "a refusal prints with its offsets" {
     and "{refusal}" == "[a] is produced more than once (at offsets 5, 8)"
 }
 
+test "a refusal prints an escape character as a space, and its message keeps it" {
+  expect chains.parse(sample.studio(), "blur[\u{1b}c];blur[\u{1b}c]") fails refusal
+    and "{refusal}" == "[ c] is produced more than once (at offsets 4, 13)"
+    and refusal.message == "[\u{1b}c] is produced more than once"
+}
+
 type Piece = Int where 0 <= it < 16
 
 test "whatever is refused can be explained" (pieces: List<Piece>) {

@@ -21,6 +21,11 @@ test "$(titles '[in][in]mix')" = "the picture,mix,"
 test "$(titles '[in]split[a][b][c];[b]blur[d];[a][d][c]mix')" = "the picture,mix,"
 diff "$work/counted" "$work/drawn"
 
+# A label's escape character is shown as a space.
+test "$(titles "$(printf 'blur[a\033c]')")" = "the picture,a c,"
+"$work/demo" "$(printf 'blur[\033c]')" > "$work/drawn"
+if grep "$(printf '\033')" "$work/drawn" > /dev/null; then exit 1; fi
+
 status=0
 "$work/demo" '[in]blur[soft];[sotf]blur' > "$work/printed" || status=$?
 test "$status" = 1
