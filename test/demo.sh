@@ -26,6 +26,11 @@ test "$(titles "$(printf 'blur[a\033c]')")" = "the picture,a c,"
 "$work/demo" "$(printf 'blur[\033c]')" > "$work/drawn"
 if grep "$(printf '\033')" "$work/drawn" > /dev/null; then exit 1; fi
 
+# So is any other control character, and a mark that turns the text around.
+for code in 001 007 010 013 016 032 037 177 '302\233' '342\200\250' '342\200\256'; do
+  test "$(titles "$(printf "blur[a\\${code}c]")")" = "the picture,a c,"
+done
+
 status=0
 "$work/demo" '[in]blur[soft];[sotf]blur' > "$work/printed" || status=$?
 test "$status" = 1
