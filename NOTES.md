@@ -21,6 +21,7 @@ None.
 15. Any text that the package quotes for me is read back as exactly that one value.
 16. A chain that an earlier version accepted is either refused, or has the same stages, values and connections.
 17. An unlabeled output of a stage that feeds another never takes an entry from an unlabeled output of a stage that feeds none.
+18. Printing a refusal never controls my terminal. The labels, values and message that I read keep what was written.
 
 ## Other rules
 - A port whose label has no partner isn't one of "the remaining ones". In `blur[out],blur`, the first output stays open under the name `out`, and the second stage's input is open too.
@@ -39,6 +40,7 @@ None.
 - A chain with too many ports is refused at the name of the first stage that goes over the limit.
 - A label that's produced twice is refused at all the outputs that have it, and one that would feed two inputs at all those inputs. A loop is refused at its stages' names, as the data flows, from the one that's written first. If there are several loops, one is reported.
 - `explain` shows a control character, or anything that would take no room, as a space, so that every place gets a caret. It counts a joined emoji as two columns.
+- A printed `BadStage` or `BadEntry` shows control characters as spaces, as a refusal does. Its `name` keeps them.
 - `Catalog.allow` works in one direction, and two allowed steps don't add up to a third.
 
 ### Values

@@ -70,7 +70,7 @@ The open ports are listed in the order that they're written. The stages keep the
 
 If the text comes from strangers:
 - Lower `max_ports`, and limit the text's length too. A million ports take 300 MB or more. Each stage also gets its own copy of every option, which `max_ports` doesn't count, so a megabyte of text can take several gigabytes if the stages have 40 options.
-- Show a refusal with `explain`, which blanks control characters. A label, a text value and a refusal's `message` keep any that were written.
+- Show a refusal with `explain` or as `"{refusal}"`, which both print control characters as spaces. A label, a text value and a refusal's `message` keep any that were written, so blank them before you print one, as the demo does.
 
 ## The syntax
 | Write | To |

@@ -70,7 +70,10 @@ fn run(plan: Plan, picture: Row) -> List<List<Row>> {
 fn draw(title: Str, row: Row) {
   bars = "▁▂▃▄▅▆▇█".char_list()
   drawn = row.map(pixel => "{bars[(pixel * 7.0).round().to_int_clamped(0, 7)]}").join("")
-  Console.print("{drawn}  {title}")
+
+  // A label may hold characters that would control the terminal.
+  shown = title.char_list().map(c => if c.is_unsafe_to_print() { " " } else { "{c}" }).join("")
+  Console.print("{drawn}  {shown}")
 }
 
 fn main() -> u8 {

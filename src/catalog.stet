@@ -1,5 +1,6 @@
 // The stages that a chain string may use, and which types of port may be connected.
 import ./options { OptionSpec, Setting }
+import ./refusal
 import ./syntax
 
 // One port, or as many as the integer option named by count_option says.
@@ -37,7 +38,7 @@ pub BadStage is Shown {
         "{option} has to be an integer option with an upper bound, and not negative"
     }
 
-    "can't add the stage {@name}: {why}"
+    refusal.one_line("can't add the stage {@name}: {why}")
   }
 }
 

@@ -1,5 +1,6 @@
 // What the caller supplies to a chain, and what it takes from it.
 import ./node { Side }
+import ./refusal
 import ./syntax
 
 // One of the caller's inputs or outputs. A single-use input, such as a pipe, can feed only one
@@ -18,7 +19,7 @@ pub BadEntry is Shown {
       :repeated_name => "another input or output has that name"
     }
 
-    "can't declare '{@name}': {why}"
+    refusal.one_line("can't declare '{@name}': {why}")
   }
 }
 

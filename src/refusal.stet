@@ -25,13 +25,14 @@ pub type Reason =
   | unattached_port
   | unused_entry
 
-// The reason is for programs, and the message is for the person who wrote the text.
+// The reason is for programs, and the message is for the person who wrote the text. It keeps any
+// control characters that were written, but a refusal prints them as spaces.
 pub data Refusal { reason: Reason, message: Text, places: List<Place> }
 
 pub Refusal is Shown {
   fn text(self) -> Text {
     offsets = @places.map(place => "{place.start}").join(", ")
-    "{@message} (at {if @places.size == 1 { "offset" } else { "offsets" }} {offsets})"
+    "{one_line(@message)} (at {if @places.size == 1 { "offset" } else { "offsets" }} {offsets})"
   }
 }
 
@@ -68,7 +69,8 @@ fn visible(grapheme: Str) -> Text {
   if unicode.display_width(shown) == 0 { " " } else { shown }
 }
 
-fn one_line(text: Str) -> Text {
+// Returns the text with a space for each character that could control a terminal.
+pub fn one_line(text: Str) -> Text {
   var line = ""
   for c in text.chars {
     line.push_char(if c.is_unsafe_to_print() { ' ' } else { c })
