@@ -20,6 +20,34 @@ expect explained("blur[a];[a][a]mix")
 
 expect explained("blur,") == ["expected a stage's name", "  blur,", "       ^"]
 
+// Of a text with several rows, only those that have a caret are drawn.
+expect explained("split[a][b];\nblur;\n[b]blur[a]") == [
+  "[a] is produced more than once",
+  "line 1, column 6:",
+  "  split[a][b];",
+  "       ^^^",
+  "line 3, column 8:",
+  "  [b]blur[a]",
+  "         ^^^",
+]
+
+expect explained("split[a][b];blur;[b]blur[a]")[1..]
+  == ["  split[a][b];blur;[b]blur[a]", "       ^^^                ^^^"]
+
+expect explained("blur,".repeat(100_000) + "blru") == [
+  "there's no stage named blru",
+  "line 1, column 500001:",
+  "  r," + "blur,".repeat(14) + "blru",
+  " ".repeat(74) + "^^^^",
+]
+
+// A mistake at a line feed, or at the text's end, is just past its line's last character.
+expect explained("title=Hello\nblur=2")[1..]
+  == ["line 1, column 12:", "  title=Hello", "             ^"]
+
+expect explained("blur,\nblur,")[1..] == ["line 2, column 6:", "  blur,", "       ^"]
+expect explained("blur,\n")[1..] == ["line 2, column 1:", "  ", "  ^"]
+
 // The carets line up under wide characters, and nothing in the text can control the terminal.
 expect explained("[写真]blur,\n\techo")
   == ["blur gives image, but echo takes sound", "  [写真]blur,  echo", "        ^^^^   ^^^^"]
