@@ -22,6 +22,7 @@ None.
 16. A chain that an earlier version accepted is either refused, or has the same stages, values and connections.
 17. An unlabeled output of a stage that feeds another never takes an entry from an unlabeled output of a stage that feeds none.
 18. Printing a refusal never controls my terminal. The labels, values and message that I read keep what was written.
+19. Every place in a refusal gets a caret.
 
 ## Other rules
 - A port whose label has no partner isn't one of "the remaining ones". In `blur[out],blur`, the first output stays open under the name `out`, and the second stage's input is open too.
@@ -39,7 +40,6 @@ None.
 - Only one mistake is reported. The syntax is checked first, then each stage in turn, then labels, types and loops, and last the declared entries.
 - A chain with too many ports is refused at the name of the first stage that goes over the limit.
 - A label that's produced twice is refused at all the outputs that have it, and one that would feed two inputs at all those inputs. A loop is refused at its stages' names, as the data flows, from the one that's written first. If there are several loops, one is reported.
-- `explain` shows a control character, or anything that would take no room, as a space, so that every place gets a caret. It counts a joined emoji as two columns.
 - A printed `BadStage` or `BadEntry` shows control characters as spaces, as a refusal does. Its `name` keeps them.
 - `Catalog.allow` works in one direction, and two allowed steps don't add up to a third.
 
@@ -47,6 +47,13 @@ None.
 - A quote, a line break or a backslash that README.md rules out is a syntax mistake, placed at the first such character alone. For a closing quote or a backslash, that's the quote or the backslash, and not what follows it. The message says what to write instead.
 - A backslash may escape any ASCII space: a space, tab, line feed, carriage return or form feed. It escapes one character, so a carriage return and a line feed need one each.
 - A backslash that ends the text is refused at the text's end, and a quote that's never closed from there to the end.
+
+### Explanations
+- `explain` shows a control character other than a line feed, or anything that would take no room, as a space, so that every place gets a caret. It counts a joined emoji as two columns, and a tab as one.
+- Only a line feed ends a line. A carriage return before it is the line's last character, and is shown as a space.
+- A row is never cut inside a character as a person sees it, such as a letter with its accents. One that's wider than 76 columns has a row to itself.
+- A place that's on a line feed or runs over one, or is at the text's end, gets a caret just past that line's last character, even if the row is full. A text that ends with a line feed has an empty last line.
+- The message is never cut or shortened.
 
 ### Counts that labels set
 - If a side of a stage has more labels than ports, and just one unwritten option counts ports on that side, that option is raised from its default to the smallest number that gives each of those labels a port. It's one option however many of the catalog's ports it counts.

@@ -109,6 +109,16 @@ A label that's produced twice is refused, and so is a loop:
       [a]mix,blur[a]
          ^^^ ^^^^
 
+A text that has line feeds, or is wider than 76 columns, is cut into rows at each line feed and wherever a row would pass 76 columns. `explain` draws only the rows that have a caret. A heading says where each row's first caret is in the text's own lines, in columns as they're drawn:
+
+    [a] is produced more than once
+    line 1, column 6:
+      split[a][b];
+           ^^^
+    line 3, column 8:
+      [b]blur[a]
+             ^^^
+
 ## Counts that the labels set
 You needn't write a count if the labels already say it. Both of these stages have a count of 3, though their default is 2:
 
@@ -208,8 +218,8 @@ Your own function can call `parse` under `claim never panics`, or under `must on
 - That a label can spell every name that can be declared.
 - Quoting, and which texts spell a number.
 - Which mistake is reported if there are several.
-- The messages, which flaw a `BadStage` names, and what `explain` draws. It checks on every call that the places are inside the text that it's given, and panics if they aren't.
+- The messages, that printing a failure blanks its control characters, which flaw a `BadStage` names, and what `explain` draws. It checks on every call that the places are inside the text that it's given, and panics if they aren't.
 - A stage's `integer`, `number`, `flag` and `text`, and that `plan.input` and `plan.output` return the port that has the id.
 - Time and memory.
 
-The tests compare the package with plain models on generated chains, counts and declarations, and the reader with a state machine on short texts. They also read back generated calls, underline every Unicode character, parse chains of 100,000 stages, raise counts to 100,000, and attach 100,000 ports to as many entries. From separate projects, scripts run the example above, and prove a caller's own claims about plans and refusals. Another runs the demo.
+The tests compare the package with plain models on generated chains, counts and declarations, the reader with a state machine on short texts, and explanations with a model of their rows. They also read back generated calls and every short quoted value, underline every Unicode character, parse chains of 100,000 stages, raise counts to 100,000, and attach 100,000 ports to as many entries. From separate projects, scripts run the example above, and prove a caller's own claims about plans and refusals. Another runs the demo.

@@ -48,8 +48,14 @@ expect explained("title=Hello\nblur=2")[1..]
 expect explained("blur,\nblur,")[1..] == ["line 2, column 6:", "  blur,", "       ^"]
 expect explained("blur,\n")[1..] == ["line 2, column 1:", "  ", "  ^"]
 
+test "a text of 76 columns is drawn whole, and one of 77 is cut" {
+  text = " ".repeat(71) + "blur,"
+  expect explained(text)[1..] == ["  {text}", " ".repeat(78) + "^"]
+  expect explained(" {text}")[1..] == ["line 1, column 78:", "  ,", "   ^"]
+}
+
 // The carets line up under wide characters, and nothing in the text can control the terminal.
-expect explained("[写真]blur,\n\techo")
+expect explained("[写真]blur,\r\techo")
   == ["blur gives image, but echo takes sound", "  [写真]blur,  echo", "        ^^^^   ^^^^"]
 
 expect explained("[\u{1b}c]camera")
@@ -88,6 +94,18 @@ test "a refusal prints an escape character as a space, and its message keeps it"
     and refusal.message == "[\u{1b}c] is produced more than once"
 }
 
+// Returns each row that's drawn, and its carets. There's just one, or else each has a heading.
+fn rows_of(lines: [Text]) -> List<(Text, Text)> {
+  if lines is [_, row, carets] { return [(row, carets)] }
+
+  expect lines.size > 3
+  lines[1..].chunks(3).map(group => {
+    [heading, row, carets] = group else panic("a row takes three lines")
+    expect heading.starts_with("line ")
+    (copy row, copy carets)
+  })
+}
+
 type Piece = Int where 0 <= it < 16
 
 test "whatever is refused can be explained" (pieces: List<Piece>) {
@@ -111,7 +129,7 @@ test "whatever is refused can be explained" (pieces: List<Piece>) {
   ]
   text = each("", "blur", "[a]mix=") + pieces.map(piece => choices[piece]).join("")
   lines = explained(text)
-  expect lines.is_empty() or (lines.size == 3 and lines[2].has('^'))
+  expect lines.is_empty() or rows_of(lines).all(((_, carets)) => carets.has('^'))
 }
 
 // Blames the middle one of three parts of a text, which is found again by the brackets around it.
@@ -121,15 +139,23 @@ fn expect_underlined(before: Str, blamed: Str, after: Str) {
   drawn =
     Refusal { reason: :syntax, message: "", places: [place] }.explain("{before}<{blamed}>{after}")
 
-  [_, line, carets] = drawn.lines() else panic("there are three lines")
-  expect not line.char_list().any(c => c.is_unsafe_to_print())
+  for (row, carets) in rows_of(drawn.lines().map(line => "{line}")) {
+    expect not row.char_list().any(c => c.is_unsafe_to_print())
 
-  // There's a caret under all that's blamed. An accent is drawn on a bracket, so that may have one.
-  left = unicode.display_width(line.cut('<').0)
-  right = unicode.display_width(line.cut('>').0)
-  first = carets.find('^') else panic("nothing is underlined in {drawn}")
-  expect left <= first <= left + 1 and right <= carets.size <= right + 1
-  expect carets[first..] == "^".repeat(carets.size - first)
+    // There's a caret under all that's blamed. An accent is drawn on a bracket, so that may have
+    // one.
+    first = carets.find('^') else panic("nothing is underlined in {drawn}")
+    if row.has('<') {
+      left = unicode.display_width(row.cut('<').0)
+      expect left <= first <= left + 1
+    } else {
+      expect first == 2
+    }
+
+    right = unicode.display_width(row.cut('>').0)
+    expect right <= carets.size <= right + 1
+    expect carets[first..] == "^".repeat(carets.size - first)
+  }
 }
 
 test "any character that's blamed is underlined" {

@@ -26,7 +26,7 @@ test "a long loop" {
   expect chains.parse(sample.studio(), text) fails refusal
     and refusal.reason == :stage_loop
     and refusal.places.size == size
-    and refusal.explain(text).count("^^^^") == size
+    and refusal.explain(text).count("^") == "blur".size * size
 }
 
 test "stages with many ports" {
