@@ -108,23 +108,22 @@ pub spec fn follows_the_pairing(
 
   (every id in open { rules.has_port(stages, side, id) })
     and found.unused == entries.keys().filter(name => found.ports_of(name).size == 0)
-    and any choices: List<Size?> {
-      pairing.is_pairing(
-        catalog,
-        side,
-        open.map(id => candidate(stages, side, id)),
-        entries,
-        choices,
-      ) and records(found, open, entries, choices)
+    and any ports: List<Candidate> {
+      are_candidates(ports, stages, side, open) and any choices: List<Size?> {
+        pairing.is_pairing(catalog, side, ports, entries, choices)
+          and records(found, open, entries, choices)
+      }
     }
 }
 
-spec fn candidate(stages: [Stage], side: Side, id: PortId) -> Candidate {
-  require rules.has_port(stages, side, id)
+spec fn are_candidates(ports: [Candidate], stages: [Stage], side: Side, open: [PortId]) -> Bool {
+  require every id in open { rules.has_port(stages, side, id) }
 
-  port = stages[id.stage].ports(side)[id.port]
-  is_leftover = side is :output and rules.feeds_another(stages[id.stage])
-  Candidate { type: port.type, label: port.label, is_leftover }
+  ports.size == open.size and every index, id in open {
+    ports[index].type == stages[id.stage].ports(side)[id.port].type
+      and ports[index].label == stages[id.stage].ports(side)[id.port].label
+      and ports[index].is_leftover == (side is :output and rules.feeds_another(stages[id.stage]))
+  }
 }
 
 spec fn records(found: Attachments, open: [PortId], entries: Entries, choices: [Size?]) -> Bool {
