@@ -144,7 +144,7 @@ The stages are connected and ordered as usual. Then the open ports on each decla
 2. Each unlabeled port, in written order, takes the first free entry of exactly its type. An entry is free if no label names it and no port has taken it.
 3. Each that's left, in written order, takes the first free entry that's compatible, in the direction that the data flows.
 
-Outputs take steps 2 and 3 in two rounds: first those of stages that feed no other stage, and then the leftovers. So with the outputs `out` and `spare`, `split,blur` gives `out` the blurred picture, and `spare` split's second output.
+Outputs take steps 2 and 3 in two rounds. Those of stages that feed no other stage go first, and then the rest, which are the leftovers. So with the outputs `out` and `spare`, `split,blur` gives `out` the blurred picture, and `spare` split's second output.
 
 No other pairing is searched for, so list required entries before optional ones of the same type.
 
@@ -222,4 +222,4 @@ Your own function can call `parse` under `claim never panics`, or under `must on
 - A stage's `integer`, `number`, `flag` and `text`, and that `plan.input` and `plan.output` return the port that has the id.
 - Time and memory.
 
-The tests compare the package with plain models on generated chains, counts and declarations, the reader with a state machine on short texts, and explanations with a model of their rows. They also read back generated calls and every short quoted value, underline every Unicode character, parse chains of 100,000 stages, raise counts to 100,000, and attach 100,000 ports to as many entries. From separate projects, scripts run the example above, and prove a caller's own claims about plans and refusals. Another runs the demo.
+The tests compare the package with plain models on generated chains, counts and declarations, the reader with a state machine on short texts, and explanations with a model of their rows. They also read back generated calls and quoted values, underline every Unicode character, parse chains of 100,000 stages, raise counts to 100,000, and attach 100,000 ports to as many entries. From separate projects, scripts run the example above, and prove a caller's own claims about plans and refusals. Another runs the demo.
