@@ -1,4 +1,4 @@
-// Compares the counts of generated stages with a slow model that follows NOTES.md's words, and
+// Compares the counts of generated stages with a slow model that follows README.md's words, and
 // raises a count one step at a time.
 import chains { Catalog, OptionSpec, PortSpec, StageSpec }
 import random

@@ -1,5 +1,5 @@
-// Compares attaching with a slow model that follows NOTES.md's words. The stages are wired by
-// model.tests, and nothing is shared with the package.
+// Compares attaching with a slow model that follows the words of README.md and NOTES.md. The stages
+// are wired by model.tests, and nothing is shared with the package.
 import chains { Catalog, Declaration, Entry, PortId, Reason, Side }
 import random
 import ./model { End, Written }

@@ -1,4 +1,5 @@
-// Compares explanations with a slow model that follows NOTES.md's words, on texts of many rows.
+// Compares explanations with a slow model that follows the words of README.md and NOTES.md, on
+// texts of many rows.
 import chains { Place, Refusal }
 import random
 import unicode
