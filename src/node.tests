@@ -14,7 +14,7 @@ fn blame(text: Str, max_ports: Size = 1000) -> Text {
 expect shape("cut") == "image mask > image"
 expect shape("split") == "image > image image"
 expect shape("split=3") == "image > image image image"
-expect shape("mix=n=0") == " > image"
+expect shape("mix=count=0") == " > image"
 expect shape("movie=2:3") == " > image image sound sound sound"
 expect shape("movie=tracks=2:angles=0") == " > sound sound"
 

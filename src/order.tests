@@ -11,7 +11,7 @@ fn blame(text: Str) -> Text {
 
 expect names("camera,split[a],blur;echo;[a]screen") == "camera split blur echo screen"
 expect names("camera[a];echo;camera[b];[b][a]mix") == "camera echo camera mix"
-expect names("[b][a]mix;echo;edges[a];blur[b]") == "blur edges mix echo"
+expect names("[b][a]mix;echo;threshold[a];blur[b]") == "blur threshold mix echo"
 expect names("[b]screen;[a]blur[b];camera[a]") == "camera blur screen"
 expect names("[a][b]mix;[c]blur[b];split[a][c]") == "split blur mix"
 
@@ -27,7 +27,7 @@ test "peers follow their stages to the new order" {
 }
 
 expect blame("[a]blur[a]") == "stage_loop blur@3"
-expect blame("[a]blur,edges[a]") == "stage_loop blur@3 edges@8"
+expect blame("[a]blur,threshold[a]") == "stage_loop blur@3 threshold@8"
 
 test "a loop is reported as the data flows, without the stages that only touch it" {
   text = "[out]screen;[b]blur[c];camera,[c]mix[a];[a]split[b][out]"

@@ -120,7 +120,7 @@ test "whatever is refused can be explained" (pieces: List<Piece>) {
     ";",
     "=",
     ":",
-    "n=",
+    "count=",
     "3",
     "'",
     `\`,

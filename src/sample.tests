@@ -1,55 +1,62 @@
-// A catalog and some helpers that the other tests share.
+// The catalog and the helpers that the other tests share. The slow models have their own.
 import ./catalog { Catalog, PortSpec, StageSpec }
 import ./node { Node }
-import ./options { OptionSpec }
+import ./options { Accepts, OptionSpec }
 import ./refusal { Refusal }
 import ./syntax
 
-fn port(name: Str, type: Str, count_option: Text? = none) -> PortSpec {
+pub fn port(name: Str, type: Str, count_option: Text? = none) -> PortSpec {
   PortSpec { name, type, count_option }
 }
 
-fn count(name: Str, default: Int) -> OptionSpec {
-  OptionSpec { name, accepts: :integer(0, 100_000), default: :integer(default) }
-}
-
-// A mask may feed an image, and no other two types fit.
-pub fn studio() -> Catalog {
+// The demo's stages, and a few more. A mask may feed an image, and no other two types fit. Each
+// option that counts ports accepts the given range.
+pub fn studio(counts: Accepts = :integer(0, 100_000)) -> Catalog {
   image = port("picture", "image")
   sound = port("voice", "sound")
-  stages = [
+  count = OptionSpec { name: "count", accepts: counts, default: :integer(2) }
+  angles = OptionSpec { name: "angles", accepts: counts, default: :integer(1) }
+  tracks = OptionSpec { ..angles, name: "tracks" }
+  radius = OptionSpec { name: "radius", accepts: :integer(0, 48), default: :integer(1) }
+  words = OptionSpec { name: "words", accepts: :text }
+  font = OptionSpec { name: "font", accepts: :text, default: :text("sans") }
+
+  var known = Catalog.new()
+  add_all(edit known, [
     StageSpec { name: "camera", outputs: [image] },
     StageSpec { name: "screen", inputs: [image] },
-    StageSpec { name: "blur", options: [count("radius", 1)], inputs: [image], outputs: [image] },
+    StageSpec { name: "blur", options: [radius], inputs: [image], outputs: [image] },
+    StageSpec { name: "title", options: [words, font], inputs: [image], outputs: [image] },
     StageSpec {
       name: "split",
-      options: [count("n", 2)],
+      options: [count],
       inputs: [image],
-      outputs: [port("copy", "image", "n")],
+      outputs: [port("copy", "image", "count")],
     },
     StageSpec {
       name: "mix",
-      options: [count("n", 2)],
-      inputs: [port("layer", "image", "n")],
+      options: [count],
+      inputs: [port("layer", "image", "count")],
       outputs: [image],
     },
-    StageSpec { name: "edges", inputs: [image], outputs: [port("outline", "mask")] },
+    StageSpec { name: "threshold", inputs: [image], outputs: [port("outline", "mask")] },
     StageSpec { name: "cut", inputs: [image, port("stencil", "mask")], outputs: [image] },
     StageSpec { name: "echo", inputs: [sound], outputs: [sound] },
     StageSpec {
       name: "movie",
-      options: [count("angles", 1), count("tracks", 1)],
+      options: [angles, tracks],
       outputs: [port("angle", "image", "angles"), port("track", "sound", "tracks")],
     },
-  ]
+  ])
 
-  var found = Catalog.new()
+  known.allow("mask", "image")
+  known
+}
+
+pub fn add_all(edit known: Catalog, stages: [StageSpec]) {
   for stage in stages {
-    found.add(stage) catch bad { panic("{bad}") }
+    known.add(stage) catch bad { panic("{bad}") }
   }
-
-  found.allow("mask", "image")
-  found
 }
 
 pub fn nodes(text: Str, max_ports: Size = 1000) -> List<Node> {

@@ -46,8 +46,8 @@ expect blame("split=3[a][b][a];blur[a]") == "label_produced_twice [a]@7 [a]@13 [
 expect blame("[a]blur;blur[a];[a]blur") == "label_consumed_twice [a]@0 [a]@16"
 expect blame("blur[a];[a][a]mix") == "label_consumed_twice [a]@8 [a]@11"
 
-expect blame("edges,blur") == "accepted"
-expect blame("camera,edges[m];[photo][m]cut") == "accepted"
+expect blame("threshold,blur") == "accepted"
+expect blame("camera,threshold[m];[photo][m]cut") == "accepted"
 expect blame("movie[picture],echo") == "accepted"
 expect blame("blur,echo") == "incompatible_types blur@0 echo@5"
 expect blame("[a]echo;blur[a]") == "incompatible_types [a]@12 [a]@0"

@@ -1,25 +1,20 @@
 // Counts that aren't written and that the labels set, as a caller sees them.
-import chains { Catalog, Declaration, Entry, OptionSpec, Plan, Port, PortSpec, Setting, StageSpec }
+import chains { Catalog, Declaration, Entry, OptionSpec, Plan, Port, Setting, StageSpec }
 import /src/sample
 
-fn option(name: Str, default: Int) -> OptionSpec {
-  OptionSpec { name, accepts: :integer(1, 16), default: :integer(default) }
-}
-
+// The studio, with counts from 1 to 16, and stages whose ports are counted in other ways.
 fn catalog() -> Catalog {
-  image = PortSpec { name: "image", type: "image" }
-  images = PortSpec { ..image, count_option: "count" }
-  tracks = PortSpec { name: "track", type: "audio", count_option: "count" }
-  pictures = PortSpec { ..image, count_option: "pictures" }
-  sounds = PortSpec { ..tracks, count_option: "sounds" }
-  count = option("count", 2)
+  count = OptionSpec { name: "count", accepts: :integer(1, 16), default: :integer(2) }
   required = OptionSpec { ..count, default: none }
-  both: List<OptionSpec> = [option("pictures", 1), option("sounds", 1)]
+  both = ["pictures", "sounds"].map(name => OptionSpec { ..count, name, default: :integer(1) })
+  image = sample.port("image", "image")
+  images = sample.port("image", "image", "count")
+  tracks = sample.port("track", "sound", "count")
+  pictures = sample.port("image", "image", "pictures")
+  sounds = sample.port("track", "sound", "sounds")
 
-  stages = [
-    StageSpec { name: "blur", options: [option("radius", 1)], inputs: [image], outputs: [image] },
-    StageSpec { name: "split", options: [count], inputs: [image], outputs: [images] },
-    StageSpec { name: "mix", options: [count], inputs: [images], outputs: [image] },
+  var known = sample.studio(count.accepts)
+  sample.add_all(edit known, [
     StageSpec { name: "stack", options: [count], inputs: [image, images], outputs: [image] },
     StageSpec { name: "concat", options: [count], inputs: [images, tracks], outputs: [image] },
     StageSpec { name: "each", options: [count], inputs: [images], outputs: [images] },
@@ -27,12 +22,7 @@ fn catalog() -> Catalog {
     StageSpec { name: "grid", options: [required], inputs: [images], outputs: [image] },
     StageSpec { name: "mute", options: both, inputs: [pictures, sounds], outputs: [pictures] },
     StageSpec { name: "sonify", options: both, inputs: [pictures], outputs: [sounds] },
-  ]
-
-  var known = Catalog.new()
-  for stage in stages {
-    known.add(stage) catch bad { panic("{bad}") }
-  }
+  ])
 
   known
 }
@@ -78,12 +68,12 @@ expect blame("[a][b][c]mix[x][y]") == "too_many_labels [y]@15"
 
 // The side's other ports take labels too, and one option may count several runs of ports.
 expect shape("[a][b][c][d]stack") == "a b c d > 3 > image"
-expect shape("[a][b][c][d][e]concat") == "a b c d e audio > 3 > image"
+expect shape("[a][b][c][d][e]concat") == "a b c d e sound > 3 > image"
 
 test "a raised count's ports are in the catalog's order" {
   plan = parse("[a][b][c][d][e]concat")
   expect plan.open_inputs.map(id => plan.input(id).type).join(" ")
-    == "image image image audio audio audio"
+    == "image image image sound sound sound"
 }
 
 test "both sides follow a count, and the larger one stands" {

@@ -1,32 +1,17 @@
 // Declared inputs and outputs, as a caller sees them.
-import chains { Catalog, Declaration, Entry, Plan, PortId, PortSpec, StageSpec }
-
-fn catalog() -> Catalog {
-  picture = PortSpec { name: "picture", type: "image" }
-  stencil = PortSpec { name: "stencil", type: "mask" }
-  voice = PortSpec { name: "voice", type: "audio" }
-
-  var known = Catalog.new()
-  known.add(StageSpec { name: "blur", inputs: [picture], outputs: [picture] })
-  known.add(StageSpec { name: "threshold", inputs: [picture], outputs: [stencil] })
-  known.add(StageSpec { name: "split", inputs: [picture], outputs: [picture, picture] })
-  known.add(StageSpec { name: "mix", inputs: [picture, picture], outputs: [picture] })
-  known.add(StageSpec { name: "cut", inputs: [picture, stencil], outputs: [picture] })
-  known.add(StageSpec { name: "volume", inputs: [voice], outputs: [voice] })
-  known.allow("mask", "image")
-  known
-}
+import chains { Declaration, Entry, Plan, PortId }
+import /src/sample
 
 fn image(name: Str) -> Entry { Entry { name, type: "image" } }
 
 fn mask(name: Str) -> Entry { Entry { name, type: "mask" } }
 
-fn audio(name: Str) -> Entry { Entry { name, type: "audio" } }
+fn sound(name: Str) -> Entry { Entry { name, type: "sound" } }
 
 fn optional(entry: Entry) -> Entry { Entry { ..entry, is_optional: true } }
 
 fn parse(text: Str, inputs: [Entry]? = [image("in")], outputs: [Entry]? = [image("out")]) -> Plan {
-  chains.parse(catalog(), text, declared: Declaration.new(inputs, outputs))
+  chains.parse(sample.studio(), text, declared: Declaration.new(inputs, outputs))
 }
 
 fn id(stage: Size, port: Size) -> PortId { PortId { stage, port } }
@@ -63,8 +48,8 @@ expect attached(parse("cut", [mask("m"), image("in")])) == "in>cut.0 m>cut.1 cut
 expect attached(parse("[in][in]mix")) == "in>mix.0 in>mix.1 mix.0>out"
 
 test "an optional entry may go unused, and a side with no list isn't attached" {
-  plan = parse("volume", [optional(image("in")), optional(audio("sound"))], none)
-  expect attached(plan) == "sound>volume.0 volume.0>?"
+  plan = parse("echo", [optional(image("in")), optional(sound("voice"))], none)
+  expect attached(plan) == "voice>echo.0 echo.0>?"
   expect plan.attached_inputs.unused == ["in"] and plan.attached_inputs.ports_of("in").is_empty()
   expect plan.attached_outputs.unused.is_empty()
 }
@@ -97,13 +82,13 @@ expect attached(parse("split,threshold", outputs: [image("out"), mask("m")]))
 test "with nothing declared, a typo is just an open port" {
   text = "[in]blur[soft];[sotf]blur"
   plan = parse(text, none, none)
-  expect plan == chains.parse(catalog(), text)
+  expect plan == chains.parse(sample.studio(), text)
   expect attached(plan) == "?>blur.0 ?>blur.0 blur.0>? blur.0>?"
 }
 
 test "entries don't count toward the limit on ports" {
   declared = Declaration.new([image("in"), optional(image("logo"))], [image("out")])
-  expect attached(chains.parse(catalog(), "blur", 2, declared)) == "in>blur.0 blur.0>out"
+  expect attached(chains.parse(sample.studio(), "blur", 2, declared)) == "in>blur.0 blur.0>out"
 }
 
 test "a bad name is the caller's mistake, whatever the chain string is" {
@@ -141,10 +126,10 @@ expect refused("blur[in];[out]blur[x];[in]blur")
 expect refused("blur[in]", outputs: none).starts_with("label_on_wrong_side 4-8:")
 expect refused("[out]blur", inputs: none).starts_with("label_on_wrong_side 0-5:")
 
-expect refused("[sound]blur", [optional(image("in")), optional(audio("sound"))], none)
-  == "incompatible_entry 0-7: [sound] gives audio, but blur takes image"
+expect refused("[voice]blur", [optional(image("in")), optional(sound("voice"))], none)
+  == "incompatible_entry 0-7: [voice] gives sound, but blur takes image"
 
-expect refused("blur[m];[in]volume", outputs: [mask("m")])
+expect refused("blur[m];[in]echo", outputs: [mask("m")])
   == "incompatible_entry 4-7 8-12: blur gives image, but [m] takes mask"
 
 expect refused("[m]threshold[out]", [mask("m")]) == "accepted"
@@ -201,8 +186,8 @@ expect refused("blur", [optional(image("logo")), image("in")])
 test "the old mistakes come first, and then the new ones in their order" {
   expect refused("[in]blur[in]").starts_with("stage_loop 4-8:")
 
-  inputs = [pipe("in"), audio("sound"), audio("spare")]
-  parts = ["[typo]blur", "[in][in]mix", "[sound]blur", "[out]blur", "blur,volume"]
+  inputs = [pipe("in"), sound("voice"), sound("spare")]
+  parts = ["[typo]blur", "[in][in]mix", "[voice]blur", "[out]blur", "blur,echo"]
   reasons = List.filled_by(5, at => copy refused(parts[..at + 1].join(";"), inputs).cut(' ').0)
   expect reasons == [
     "unattached_port", "single_use_shared", "incompatible_entry", "label_on_wrong_side",

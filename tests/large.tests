@@ -38,7 +38,7 @@ test "stages with many ports" {
 test "stages whose many labels set their counts" {
   labels = List.filled_by(size, at => "[{at}]").join("")
   plan = chains.parse(sample.studio(), "split{labels},{labels}mix")
-  expect plan.connections.size == size and plan.stages.all(stage => stage.integer("n") == size)
+  expect plan.connections.size == size and plan.stages.all(stage => stage.integer("count") == size)
 }
 
 test "a label that's produced many times" {
@@ -94,7 +94,7 @@ test "many unlabeled ports, whose entries come after many that don't suit them" 
     + entries("m", "mask", quarter)
     + entries("i", "image", quarter)
   outputs = entries("v", "sound", 2 * quarter) + entries("o", "image", 2 * quarter)
-  text = "edges;".repeat(2 * quarter) + "echo;".repeat(2 * quarter)
+  text = "threshold;".repeat(2 * quarter) + "echo;".repeat(2 * quarter)
   plan = chains.parse(sample.studio(), text, declared: Declaration.new(inputs, outputs))
   expect plan.attached_inputs.entry_of(plan.open_inputs[quarter]) == "m0"
   expect plan.attached_inputs.entry_of(plan.open_inputs[size - 1]) == "s{2 * quarter - 1}"

@@ -1,22 +1,13 @@
 // How a value may be written, as a caller sees it.
-import chains { Catalog, OptionSpec, Plan, PortSpec, StageSpec }
+import chains { Plan }
+import /src/sample
 import /src/syntax
 
-fn parse(text: Str) -> Plan {
-  image = PortSpec { name: "image", type: "image" }
-  radius = OptionSpec { name: "radius", accepts: :integer(0, 48), default: :integer(1) }
-  words = OptionSpec { name: "words", accepts: :text }
-  font = OptionSpec { name: "font", accepts: :text, default: :text("sans") }
-
-  var known = Catalog.new()
-  known.add(StageSpec { name: "blur", options: [radius], inputs: [image], outputs: [image] })
-  known.add(StageSpec { name: "title", options: [words, font], inputs: [image], outputs: [image] })
-  chains.parse(known, text)
-}
+fn parse(text: Str) -> Plan { chains.parse(sample.studio(), text) }
 
 // Returns the first stage's words, or else the refusal's reason and places.
 fn words(text: Str) -> Text {
-  plan = parse(text) catch chains.Refusal(refusal) {
+  plan = parse(text) catch refusal {
     places = refusal.places.map(place => "{place.start}-{place.end}").join(" ")
     return "{refusal.reason.name} {places}"
   }
