@@ -86,6 +86,9 @@ test "a place that's outside the text is the caller's mistake" {
 test "a refusal prints with its offsets" {
   expect chains.parse(sample.studio(), "split[a][a]") fails refusal
     and "{refusal}" == "[a] is produced more than once (at offsets 5, 8)"
+
+  expect chains.parse(sample.studio(), "blur,") fails refusal
+    and "{refusal}" == "expected a stage's name (at offset 5)"
 }
 
 test "a refusal prints an escape character as a space, and its message keeps it" {

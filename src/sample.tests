@@ -63,12 +63,20 @@ pub fn nodes(text: Str, max_ports: Size = 1000) -> List<Node> {
   node.resolve_all(studio(), syntax.read_calls(text), max_ports)
 }
 
-// Runs something that should be refused. Returns the reason, and each blamed part with its offset.
+// Runs something on the text. Returns "accepted", or else the refusal's reason and each blamed
+// part with its offset, as in "unknown_stage blru@5". An empty place has just its offset.
 pub fn blame(text: Str, run: fn(Str) fails Refusal) -> Text {
-  run(text) catch refusal {
-    parts = refusal.places.map(place => "{text[place.start..place.end]}@{place.start}")
-    return "{refusal.reason.name} {parts.join(" ")}"
-  }
-
+  run(text) catch refusal { return summary(text, refusal) }
   "accepted"
+}
+
+// The same, with the refusal's message after a colon.
+pub fn complaint(text: Str, run: fn(Str) fails Refusal) -> Text {
+  run(text) catch refusal { return "{summary(text, refusal)}: {refusal.message}" }
+  "accepted"
+}
+
+fn summary(text: Str, refusal: Refusal) -> Text {
+  parts = refusal.places.map(place => "{text[place.start..place.end]}@{place.start}")
+  "{refusal.reason.name} {parts.join(" ")}"
 }

@@ -1,3 +1,5 @@
+import ./sample
+
 fn texts(words: [Word]) -> List<Text> { words.map(word => word.text) }
 
 fn written(text: Str, place: Place) -> Text { text[place.start..place.end] }
@@ -8,8 +10,7 @@ fn arguments(text: Str) -> Text {
 }
 
 fn complaint(text: Str) -> Text {
-  _ = read_calls(text) catch refusal { return "{refusal}" }
-  "accepted"
+  sample.complaint(text, each => { _ = read_calls(each) })
 }
 
 test "calls are read with their labels and separators" {
@@ -39,38 +40,41 @@ expect arguments("f=\u{a0}é\u{2003}") == "<\u{a0}é\u{2003}>"
 expect arguments(`f='a=b':a\=b:''`) == "<a=b><a=b><>"
 expect arguments(`f='[a:b],c;\':it\'s\ :é`) == `<[a:b],c;\><it's ><é>`
 
-expect complaint("") == "expected a stage's name (at offset 0)"
-expect complaint("a,") == "expected a stage's name (at offset 2)"
-expect complaint("a;;b") == "expected a stage's name (at offset 2)"
-expect complaint("[a] ") == "expected a stage's name (at offset 4)"
-expect complaint("a b") == "expected ',' or ';' before another stage (at offset 2)"
-expect complaint("a[x]b") == "expected ',' or ';' before another stage (at offset 4)"
-expect complaint("[]a") == "expected a label (at offset 1)"
-expect complaint("a[x;[x]b") == "expected ']' (at offset 3)"
-expect complaint("a[x,[x]b") == "expected ']' (at offset 3)"
-expect complaint("a[x[y]") == "expected ']' (at offset 3)"
-expect complaint("a[x y]") == "expected ']' (at offset 4)"
-expect complaint("a=") == "expected a value (at offset 2)"
-expect complaint("a=1: :2") == "expected a value (at offset 5)"
-expect complaint("a=b=[x]") == "expected a value (at offset 4)"
-expect complaint("a='y,b") == "this quote is never closed (at offset 2)"
-expect complaint(`a=x\`) == "expected a character after the backslash (at offset 4)"
+expect complaint("") == "syntax @0: expected a stage's name"
+expect complaint("a,") == "syntax @2: expected a stage's name"
+expect complaint("a;;b") == "syntax ;@2: expected a stage's name"
+expect complaint("[a] ") == "syntax @4: expected a stage's name"
+expect complaint("a b") == "syntax b@2: expected ',' or ';' before another stage"
+expect complaint("a[x]b") == "syntax b@4: expected ',' or ';' before another stage"
+expect complaint("[]a") == "syntax ]@1: expected a label"
+expect complaint("a[x;[x]b") == "syntax ;@3: expected ']'"
+expect complaint("a[x,[x]b") == "syntax ,@3: expected ']'"
+expect complaint("a[x[y]") == "syntax [@3: expected ']'"
+expect complaint("a[x y]") == "syntax y@4: expected ']'"
+expect complaint("a=") == "syntax @2: expected a value"
+expect complaint("a=1: :2") == "syntax :@5: expected a value"
+expect complaint("a=b=[x]") == "syntax [@4: expected a value"
+expect complaint("a='y,b") == "syntax 'y,b@2: this quote is never closed"
+expect complaint(`a=x\`) == "syntax @4: expected a character after the backslash"
 
 // These say what to write instead.
 expect complaint("a=x'y,b")
-  == `a quote can't open here: write \' to keep it, or quote the whole value (at offset 3)`
+  == `syntax '@3: a quote can't open here: write \' to keep it, or quote the whole value`
 
 expect complaint("a='x'y'")
-  == `this quote closes too soon: write '\'' to keep it, or end the value here (at offset 4)`
+  == `syntax '@4: this quote closes too soon: write '\'' to keep it, or end the value here`
 
 expect complaint(`a="x"`)
-  == `double quotes don't quote: use single quotes, or write \" to keep it (at offset 2)`
+  == `syntax "@2: double quotes don't quote: use single quotes, or write \" to keep it`
 
-expect complaint(each("a=x\nb", "a=x\rb"))
-  == "a value can't span lines: put ',' or ';' before a stage, or quote the value (at offset 3)"
+test "a line break in a value is blamed" {
+  c = each("\n", "\r")
+  advice = "a value can't span lines: put ',' or ';' before a stage, or quote the value"
+  expect complaint("a=x{c}b") == "syntax {c}@3: {advice}"
+}
 
 expect complaint(`a=\é`)
-  == `this backslash escapes nothing: write \\ to keep it, or quote the value (at offset 2)`
+  == `syntax \@2: this backslash escapes nothing: write \\ to keep it, or quote the value`
 
 // What may follow a backslash.
 const special = ":,;[]='\"\\ \t\n\r\u{c}"

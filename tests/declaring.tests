@@ -100,95 +100,93 @@ test "a bad name is the caller's mistake, whatever the chain string is" {
   }
 }
 
-// Returns a refusal's reason, its places and its message.
-fn refused(
+fn complaint(
   text: Str,
   inputs: [Entry]? = [image("in")],
   outputs: [Entry]? = [image("out")],
 ) -> Text {
-  _ = parse(text, inputs, outputs) catch chains.Refusal(refusal) {
-    places = refusal.places.map(place => "{place.start}-{place.end}").join(" ")
-    return "{refusal.reason.name} {places}: {refusal.message}"
-  }
-
-  "accepted"
+  declared = Declaration.new(inputs, outputs)
+  sample.complaint(text, each => { _ = chains.parse(sample.studio(), each, declared: declared) })
 }
 
 fn pipe(name: Str) -> Entry { Entry { ..image(name), is_single_use: true } }
 
 // A label on the wrong side is refused, even if its port is connected or its side isn't declared.
-expect refused("split[out][b];[out]blur")
-  == "label_on_wrong_side 14-19: [out] is a declared output, so it can't label an input"
+expect complaint("split[out][b];[out]blur")
+  == "label_on_wrong_side [out]@14: [out] is a declared output, so it can't label an input"
 
-expect refused("blur[in];[out]blur[x];[in]blur")
-  == "label_on_wrong_side 4-8 9-14: [in] is a declared input, so it can't label an output"
+expect complaint("blur[in];[out]blur[x];[in]blur")
+  == "label_on_wrong_side [in]@4 [out]@9: [in] is a declared input, so it can't label an output"
 
-expect refused("blur[in]", outputs: none).starts_with("label_on_wrong_side 4-8:")
-expect refused("[out]blur", inputs: none).starts_with("label_on_wrong_side 0-5:")
+expect complaint("blur[in]", outputs: none).starts_with("label_on_wrong_side [in]@4:")
+expect complaint("[out]blur", inputs: none).starts_with("label_on_wrong_side [out]@0:")
 
-expect refused("[voice]blur", [optional(image("in")), optional(sound("voice"))], none)
-  == "incompatible_entry 0-7: [voice] gives sound, but blur takes image"
+expect complaint("[voice]blur", [optional(image("in")), optional(sound("voice"))], none)
+  == "incompatible_entry [voice]@0: [voice] gives sound, but blur takes image"
 
-expect refused("blur[m];[in]echo", outputs: [mask("m")])
-  == "incompatible_entry 4-7 8-12: blur gives image, but [m] takes mask"
+expect complaint("blur[m];[in]echo", outputs: [mask("m")])
+  == "incompatible_entry [m]@4 [in]@8: blur gives image, but [m] takes mask"
 
-expect refused("[m]threshold[out]", [mask("m")]) == "accepted"
+expect complaint("[m]threshold[out]", [mask("m")]) == "accepted"
 
-expect refused("[in][in]mix", [pipe("in")])
-  == "single_use_shared 0-4 4-8: [in] is single-use, so it can only feed one input"
+expect complaint("[in][in]mix", [pipe("in")])
+  == "single_use_shared [in]@0 [in]@4: [in] is single-use, so it can only feed one input"
 
-expect refused("[b][a]mix;[c][c]mix;[d][a]mix;[b]blur", [
+expect complaint("[b][a]mix;[c][c]mix;[d][a]mix;[b]blur", [
   pipe("a"),
   pipe("b"),
   image("c"),
   pipe("d"),
-]) == "single_use_shared 0-3 3-6 23-26 30-33: [b] is single-use, so it can only feed one input"
+])
+  == "single_use_shared [b]@0 [a]@3 [a]@23 [b]@30: [b] is single-use, so it can only feed one input"
 
-expect refused("[in]blur[out]", [pipe("in")], [pipe("out")]) == "accepted"
+expect complaint("[in]blur[out]", [pipe("in")], [pipe("out")]) == "accepted"
 
-expect refused("[in]blur[soft];[sotf]blur")
-  == "unattached_port 8-14 15-21: [soft] has nothing to attach to (declared outputs: out)"
+expect complaint("[in]blur[soft];[sotf]blur")
+  == "unattached_port [soft]@8 [sotf]@15: [soft] has nothing to attach to (declared outputs: out)"
 
-expect refused("blur;blur")
-  == "unattached_port 5-9: an input of blur has nothing to attach to (declared inputs: in)"
+expect complaint("blur;blur")
+  == "unattached_port blur@5: an input of blur has nothing to attach to (declared inputs: in)"
 
-expect refused("split,blur")
-  == "unattached_port 0-5: an output of split has nothing to attach to (declared outputs: out)"
+expect complaint("split,blur")
+  == "unattached_port split@0: an output of split has nothing to attach to (declared outputs: out)"
 
-expect refused("blur", outputs: [])
-  == "unattached_port 0-4: an output of blur has nothing to attach to (declared outputs: none)"
+expect complaint("blur", outputs: [])
+  == "unattached_port blur@0: an output of blur has nothing to attach to (declared outputs: none)"
 
-expect refused("[in]blur[a];[a\u{200b}]blur").starts_with("unattached_port 8-11 12-18:")
+expect complaint("[in]blur[a];[a\u{200b}]blur").starts_with("unattached_port [a]@8 [a\u{200b}]@12:")
 
 // An unlabeled port can't share an input, and its place is before its stage's output labels.
-expect refused("[in]mix").starts_with("unattached_port 4-7: an input of mix")
-expect refused("split[x]", outputs: []).starts_with("unattached_port 0-5 5-8: an output of split")
+expect complaint("[in]mix").starts_with("unattached_port mix@4: an input of mix")
+
+expect complaint("split[x]", outputs: [])
+  .starts_with("unattached_port split@0 [x]@5: an output of split")
 
 test "at most ten declared names are shown" {
   entries = "abcdefghijkl".char_list().map(c => image("{c}"))
-  start = "unattached_port 0-3: [z] has nothing to attach to (declared inputs: a, b, c, d, e, f, g, h, i, j"
-  expect refused("[z]blur", entries[..10]) == "{start})"
-  expect refused("[z]blur", entries[..11]) == "{start} and 1 more)"
+  start = "unattached_port [z]@0: [z] has nothing to attach to (declared inputs: a, b, c, d, e, f, g, h, i, j"
+  expect complaint("[z]blur", entries[..10]) == "{start})"
+  expect complaint("[z]blur", entries[..11]) == "{start} and 1 more)"
 }
 
-expect refused("blur", [image("in"), image("logo")])
-  == "unused_entry 4-4: the required input [logo] isn't used"
+expect complaint("blur", [image("in"), image("logo")])
+  == "unused_entry @4: the required input [logo] isn't used"
 
-expect refused("blur; ", outputs: [image("out"), optional(image("x")), image("z"), image("a")])
-  == "unused_entry 6-6: the required output [z] isn't used"
+expect complaint("blur; ", outputs: [image("out"), optional(image("x")), image("z"), image("a")])
+  == "unused_entry @6: the required output [z] isn't used"
 
-expect refused("blur", [image("in"), image("z")], [image("out"), image("a")]).contains("[z]")
+expect complaint("blur", [image("in"), image("z")], [image("out"), image("a")]).contains("[z]")
 
 // The first free entry is taken, though the other would have left nothing required unused.
-expect refused("blur", [optional(image("logo")), image("in")])
-  == "unused_entry 4-4: the required input [in] isn't used"
+expect complaint("blur", [optional(image("logo")), image("in")])
+  == "unused_entry @4: the required input [in] isn't used"
 
 test "the old mistakes come first, and then the new ones in their order" {
-  expect refused("[in]blur[in]").starts_with("stage_loop 4-8:")
+  expect complaint("[in]blur[in]").starts_with("stage_loop blur@4:")
 
   inputs = [pipe("in"), sound("voice"), sound("spare")]
   parts = ["[typo]blur", "[in][in]mix", "[voice]blur", "[out]blur", "blur,echo"]
-  reasons = List.filled_by(5, at => copy refused(parts[..at + 1].join(";"), inputs).cut(' ').0)
+  reasons = List.filled_by(5, at => copy complaint(parts[..at + 1].join(";"), inputs).cut(' ').0)
   expect reasons == [
     "unattached_port", "single_use_shared", "incompatible_entry", "label_on_wrong_side",
     "incompatible_types",

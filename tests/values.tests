@@ -5,29 +5,27 @@ import /src/syntax
 
 fn parse(text: Str) -> Plan { chains.parse(sample.studio(), text) }
 
-// Returns the first stage's words, or else the refusal's reason and places.
 fn words(text: Str) -> Text {
-  plan = parse(text) catch refusal {
-    places = refusal.places.map(place => "{place.start}-{place.end}").join(" ")
-    return "{refusal.reason.name} {places}"
-  }
-
-  plan.stages[0].text("words") else panic("the first stage is a title")
+  parse(text).stages[0].text("words") else panic("the first stage is a title")
 }
 
-expect words("title=it's,blur,title=that's") == "syntax 8-9"
-expect words("title='it's'") == "syntax 9-10"
-expect words("title='tis,blur,title='twas") == "syntax 22-23"
-expect words("title=Hello\nblur=2") == "syntax 11-12"
-expect words("title=Hello \r\nblur=2") == "syntax 12-13"
-expect words(`title=C\:\temp\new`) == "syntax 9-10"
+fn blame(text: Str) -> Text {
+  sample.blame(text, each => { _ = parse(each) })
+}
+
+expect blame("title=it's,blur,title=that's") == "syntax '@8"
+expect blame("title='it's'") == "syntax '@9"
+expect blame("title='tis,blur,title='twas") == "syntax '@22"
+expect blame("title=Hello\nblur=2") == "syntax \n@11"
+expect blame("title=Hello \r\nblur=2") == "syntax \r@12"
+expect blame(`title=C\:\temp\new`) == `syntax \@9`
 
 expect words(each(`title=it\'s`, `title='it'\''s'`)) == "it's"
 expect words(each(`title='C:\temp'`, `title=C\:\\temp`)) == `C:\temp`
 expect words(each("title='a\nb'", "title=a\\\nb")) == "a\nb"
 
-expect words(`title="12:30"`) == "syntax 6-7"
-expect words(`title=a:font="b"`) == "syntax 13-14"
+expect blame(`title="12:30"`) == `syntax "@6`
+expect blame(`title=a:font="b"`) == `syntax "@13`
 expect words(`title='"12:30"'`) == `"12:30"`
 expect words(`title=\"hi"`) == `"hi"`
 expect words(`title=12" ruler`) == `12" ruler`
