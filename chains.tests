@@ -1,6 +1,4 @@
-import ./src/sample
-
-fn id(at: Size, port: Size) -> PortId { PortId { stage: at, port } }
+import ./src/sample { id }
 
 test "the example from the spec" {
   found = parse(sample.studio(), "[in]split[a][b];[a]blur=2[c];[b][c]mix")

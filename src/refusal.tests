@@ -2,7 +2,7 @@ import sim
 import tasks
 import unicode
 import /chains
-import ./sample
+import ./sample { Piece }
 
 fn explained(text: Str) -> List<Text> {
   _ = chains.parse(sample.studio(), text) catch refusal {
@@ -109,28 +109,27 @@ fn rows_of(lines: [Text]) -> List<(Text, Text)> {
   })
 }
 
-type Piece = Int where 0 <= it < 16
+const chain_parts: List<Text> = [
+  "blur",
+  "mix",
+  "split",
+  "echo",
+  "[a]",
+  "[é]",
+  ",",
+  ";",
+  "=",
+  ":",
+  "count=",
+  "3",
+  "'",
+  `\`,
+  " ",
+  "写",
+]
 
 test "whatever is refused can be explained" (pieces: List<Piece>) {
-  choices = [
-    "blur",
-    "mix",
-    "split",
-    "echo",
-    "[a]",
-    "[é]",
-    ",",
-    ";",
-    "=",
-    ":",
-    "count=",
-    "3",
-    "'",
-    `\`,
-    " ",
-    "写",
-  ]
-  text = each("", "blur", "[a]mix=") + pieces.map(piece => choices[piece]).join("")
+  text = each("", "blur", "[a]mix=") + sample.text_of(chain_parts, pieces)
   lines = explained(text)
   expect lines.is_empty() or rows_of(lines).all(((_, carets)) => carets.has('^'))
 }
@@ -168,33 +167,31 @@ test "any character that's blamed is underlined" {
   }
 }
 
-type Part = Int where 0 <= it < 12
-
-// Random text rarely has the characters that join, or that aren't one column wide.
-fn odd_text(parts: [Part]) -> Text {
-  choices = [
-    "a",
-    "写",
-    "❤",
-    "👩",
-    "🏽",
-    "🇩",
-    "\u{fe0f}",
-    "\u{200d}",
-    "\u{200b}",
-    "\u{301}",
-    "\r",
-    "\n",
-  ]
-
-  parts.map(part => choices[part]).join("")
-}
+// Characters that join, or that aren't one column wide.
+const odd_chars: List<Text> = [
+  "a",
+  "写",
+  "❤",
+  "👩",
+  "🏽",
+  "🇩",
+  "\u{fe0f}",
+  "\u{200d}",
+  "\u{200b}",
+  "\u{301}",
+  "\r",
+  "\n",
+]
 
 test "the carets are under what's blamed, whatever is around it" (
-  before: List<Part>,
-  first: Part,
-  rest: List<Part>,
-  after: List<Part>,
+  before: List<Piece>,
+  first: Piece,
+  rest: List<Piece>,
+  after: List<Piece>,
 ) {
-  expect_underlined(odd_text(before), odd_text([first] + rest), odd_text(after))
+  expect_underlined(
+    sample.text_of(odd_chars, before),
+    sample.text_of(odd_chars, [first] + rest),
+    sample.text_of(odd_chars, after),
+  )
 }

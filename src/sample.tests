@@ -3,6 +3,7 @@ import ./catalog { Catalog, PortSpec, StageSpec }
 import ./node { Node }
 import ./options { Accepts, OptionSpec }
 import ./refusal { Refusal }
+import ./stage { PortId }
 import ./syntax
 
 pub fn port(name: Str, type: Str, count_option: Text? = none) -> PortSpec {
@@ -59,6 +60,8 @@ pub fn add_all(edit known: Catalog, stages: [StageSpec]) {
   }
 }
 
+pub fn id(stage: Size, port: Size) -> PortId { PortId { stage, port } }
+
 pub fn nodes(text: Str, max_ports: Size = 1000) -> List<Node> {
   node.resolve_all(studio(), syntax.read_calls(text), max_ports)
 }
@@ -79,4 +82,14 @@ pub fn complaint(text: Str, run: fn(Str) fails Refusal) -> Text {
 fn summary(text: Str, refusal: Refusal) -> Text {
   parts = refusal.places.map(place => "{text[place.start..place.end]}@{place.start}")
   "{refusal.reason.name} {parts.join(" ")}"
+}
+
+// Random text rarely has the characters that matter, so a test can generate these instead.
+pub type Piece = Int where 0 <= it < 16
+
+// Joins one of the choices for each piece.
+pub fn text_of(choices: [Text], pieces: [Piece]) -> Text {
+  require 1 <= choices.size <= 16
+
+  pieces.map(piece => choices[piece % choices.size]).join("")
 }

@@ -1,4 +1,4 @@
-import ./sample
+import ./sample { Piece }
 
 fn texts(words: [Word]) -> List<Text> { words.map(word => word.text) }
 
@@ -122,23 +122,33 @@ test "a name has letters, digits and three marks" {
 expect is_name("color_mix-2.0")
 expect not is_name("") and not is_name("a b") and not is_name("a=b") and not is_name("é")
 
-type Piece = Int where 0 <= it < 14
-
-// Random text rarely has the characters that matter, so this builds text from them.
-fn text_of(pieces: [Piece]) -> Text {
-  choices = ["a", "é", "[", "]", "[x]", ",", ";", "=", ":", "'", `\`, " ", "\n", "f=1"]
-  pieces.map(piece => choices[piece]).join("")
-}
+const syntax_parts: List<Text> = [
+  "a",
+  "é",
+  "[",
+  "]",
+  "[x]",
+  ",",
+  ";",
+  "=",
+  ":",
+  "'",
+  `\`,
+  " ",
+  "\n",
+  "f=1",
+]
 
 test "a quoted value is read back as that one value" (any_text: Text, pieces: List<Piece>) {
-  value = each(any_text, text_of(pieces))
+  value = each(any_text, sample.text_of(syntax_parts, pieces))
   calls = read_calls("f={quote(value)}:key={quote(value)},g")
   expect calls.size == 2
   expect calls[0].arguments.map(argument => argument.value.text) == [value, value]
 }
 
 test "any text is read, or refused at a place inside it" (any_text: Text, pieces: List<Piece>) {
-  text = each(any_text, text_of(pieces), "f=" + text_of(pieces))
+  built = sample.text_of(syntax_parts, pieces)
+  text = each(any_text, built, "f=" + built)
   calls = read_calls(text) catch refusal {
     expect refusal.places is [place] and text.slice(place.start, place.end) is not none
     return

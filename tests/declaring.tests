@@ -1,6 +1,6 @@
 // Declared inputs and outputs, as a caller sees them.
-import chains { Declaration, Entry, Plan, PortId }
-import /src/sample
+import chains { Declaration, Entry, Plan }
+import /src/sample { id }
 
 fn image(name: Str) -> Entry { Entry { name, type: "image" } }
 
@@ -13,8 +13,6 @@ fn optional(entry: Entry) -> Entry { Entry { ..entry, is_optional: true } }
 fn parse(text: Str, inputs: [Entry]? = [image("in")], outputs: [Entry]? = [image("out")]) -> Plan {
   chains.parse(sample.studio(), text, declared: Declaration.new(inputs, outputs))
 }
-
-fn id(stage: Size, port: Size) -> PortId { PortId { stage, port } }
 
 // Lists the open inputs as entry>stage.port, and then the open outputs as stage.port>entry.
 fn attached(plan: Plan) -> Text {
