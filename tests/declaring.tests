@@ -190,8 +190,3 @@ test "the old mistakes come first, and then the new ones in their order" {
     "incompatible_types",
   ]
 }
-
-test "an unused entry is underlined at the end of the text" {
-  expect parse("blur", [image("in"), image("logo")]) fails chains.Refusal(refusal)
-    and refusal.explain("blur") == "the required input [logo] isn't used\n  blur\n      ^"
-}

@@ -1,105 +1,64 @@
-// Compares explanations with a slow model that follows the words of README.md and NOTES.md, on
-// texts of many rows.
-import chains { Place, Refusal }
-import random
+// What `explain` draws, as a caller sees it. explaining_model.tests compares it with a slow model.
+import chains { Declaration, Entry, Place, Refusal }
+import sim
+import tasks
 import unicode
+import /src/sample { Piece }
 
-// A character as a person sees it, how it's drawn, and its columns. No two of these join.
-data Glyph { written: Text, drawn: Text, width: Int }
-
-fn glyphs() -> List<Glyph> {
-  family = "👨\u{200d}👩\u{200d}👧"
-  [
-    Glyph { written: "a", drawn: "a", width: 1 },
-    Glyph { written: "e\u{301}", drawn: "e\u{301}", width: 1 },
-    Glyph { written: "写", drawn: "写", width: 2 },
-    Glyph { written: family, drawn: family, width: 2 },
-    Glyph { written: "\u{200b}", drawn: " ", width: 1 },
-    Glyph { written: "\t", drawn: " ", width: 1 },
-    Glyph { written: "\r", drawn: " ", width: 1 },
-  ]
-}
-
-// A line feed and the text's end aren't drawn, but have room for a caret.
-fn ending(written: Str) -> Glyph { Glyph { written, drawn: "", width: 1 } }
-
-// Where a glyph is drawn, and whether it's blamed.
-data Cell { glyph: Glyph, line: Int, column: Int, row: Int, is_blamed: Bool }
-
-fn lay_out(text: [Glyph], places: [Place]) -> List<Cell> {
-  var cells = List<Cell>(), offset = 0, line = 1, row = 0
-  for glyph in text + [ending("")] {
-    used = cells.filter(cell => cell.row == row).sum(cell => cell.glyph.width)
-    if not glyph.drawn.is_empty() and used + glyph.width > 76 { row += 1 }
-
-    column = 1 + cells.filter(cell => cell.line == line).sum(cell => cell.glyph.width)
-    is_blamed = places.any(place => place.start == offset or place.start < offset < place.end)
-    cells.push(Cell { glyph, line, column, row, is_blamed })
-    offset += glyph.written.size
-    if glyph.written == "\n" {
-      line += 1
-      row += 1
-    }
+fn explained(text: Str) -> List<Text> {
+  _ = chains.parse(sample.studio(), text) catch refusal {
+    return refusal.explain(text).lines().map(line => "{line}")
   }
 
-  cells
+  []
 }
 
-fn model(cells: [Cell]) -> List<Text> {
-  var lines: List<Text> = ["why"]
-  for row in cells.chunks_by(cell => cell.row) {
-    first = row.first_where(cell => cell.is_blamed) else continue
-    if row.size < cells.size { lines.push("line {first.line}, column {first.column}:") }
+expect explained("split[a][b];[b]blur[a]")
+  == ["[a] is produced more than once", "  split[a][b];[b]blur[a]", "       ^^^           ^^^"]
 
-    marks = row.map(cell => (if cell.is_blamed { "^" } else { " " }).repeat(cell.glyph.width))
-    lines.push("  " + row.map(cell => cell.glyph.drawn).join(""))
-    lines.push("  " + marks.join("").trim_end())
-  }
+expect explained("blur[a];[a][a]mix")
+  == ["[a] can only feed one input", "  blur[a];[a][a]mix", "          ^^^^^^"]
 
-  lines
+expect explained("blur,") == ["expected a stage's name", "  blur,", "       ^"]
+
+test "an unused entry is underlined at the end of the text" {
+  declared = Declaration.new(["in", "logo"].map(name => Entry { name, type: "image" }))
+  expect chains.parse(sample.studio(), "blur", declared: declared) fails refusal
+    and refusal.explain("blur") == "the required input [logo] isn't used\n  blur\n      ^"
 }
 
-// Its lines are often empty, or about one or two rows long.
-fn some_text(edit rng: random.Rng) -> List<Glyph> {
-  kinds = glyphs()[..1 + rng.below(glyphs().size)]
-  var text = List<Glyph>()
-  for line in 0..=rng.below(3) {
-    if line > 0 { text.push(ending("\n")) }
-    size = [0, 5, 55, 74, 150][rng.below(5)] + rng.below(4)
-    for _ in 0..size { text.push(kinds[rng.below(kinds.size)]) }
-  }
+// Of a text with several rows, only those that have a caret are drawn.
+expect explained("split[a][b];\nblur;\n[b]blur[a]") == [
+  "[a] is produced more than once",
+  "line 1, column 6:",
+  "  split[a][b];",
+  "       ^^^",
+  "line 3, column 8:",
+  "  [b]blur[a]",
+  "         ^^^",
+]
 
-  text
-}
+expect explained("split[a][b];blur;[b]blur[a]")[1..]
+  == ["  split[a][b];blur;[b]blur[a]", "       ^^^                ^^^"]
 
-// They may be empty, overlap or come in any order, and many are at the text's end.
-fn some_places(edit rng: random.Rng, text: [Glyph]) -> List<Place> {
-  List.filled_by(1 + rng.below(3), _ => {
-    start = min(rng.below(text.size + 20), text.size)
-    end = min(start + [0, 1, 4, 90][rng.below(4)], text.size)
-    Place {
-      start: text[..start].sum(glyph => glyph.written.size),
-      end: text[..end].sum(glyph => glyph.written.size),
-    }
-  })
-}
+expect explained("blur,".repeat(100_000) + "blru") == [
+  "there's no stage named blru",
+  "line 1, column 500001:",
+  "  r," + "blur,".repeat(14) + "blru",
+  " ".repeat(74) + "^^^^",
+]
 
-test "an explanation fits a terminal, has each caret, and is drawn as the model says" {
-  var rng = random.new(3)
-  for _ in 0..2000 {
-    text = some_text(edit rng)
-    places = some_places(edit rng, text)
-    cells = lay_out(text, places)
-    blamed = cells.filter(cell => cell.is_blamed)
-    refusal = Refusal { reason: :syntax, message: "why", places }
-    drawn = refusal.explain(text.map(glyph => glyph.written).join(""))
-    lines = drawn.split('\n').map(line => "{line}")
+// A mistake at a line feed, or at the text's end, is just past its line's last character.
+expect explained("title=Hello\nblur=2")[1..]
+  == ["line 1, column 12:", "  title=Hello", "             ^"]
 
-    expect lines.all(line => unicode.display_width(line) < 80)
-    expect lines.size <= 1 + 3 * blamed.size
-    expect drawn.count("^") == blamed.sum(cell => cell.glyph.width)
-    expect lines == model(cells)
-  }
+expect explained("blur,\nblur,")[1..] == ["line 2, column 6:", "  blur,", "       ^"]
+expect explained("blur,\n")[1..] == ["line 2, column 1:", "  ", "  ^"]
+
+test "a text of 76 columns is drawn whole, and one of 77 is cut" {
+  text = " ".repeat(71) + "blur,"
+  expect explained(text)[1..] == ["  {text}", " ".repeat(78) + "^"]
+  expect explained(" {text}")[1..] == ["line 1, column 78:", "  ,", "   ^"]
 }
 
 test "a character that's wider than a row has one to itself" {
@@ -109,4 +68,132 @@ test "a character that's wider than a row has one to itself" {
   expect Refusal { reason: :syntax, message: "why", places: [place] }.explain(
     before + wide + before
   ) == "why\nline 1, column {before.size + 1}:\n  {wide}\n  {"^".repeat(80)}"
+}
+
+// The carets line up under wide characters, and nothing in the text can control the terminal.
+expect explained("[写真]blur,\r\techo")
+  == ["blur gives image, but echo takes sound", "  [写真]blur,  echo", "        ^^^^   ^^^^"]
+
+expect explained("[\u{1b}c]camera")
+  == ["camera has 0 inputs, so there's no port for [ c]", "  [ c]camera", "  ^^^^"]
+
+test "the carets line up after an emoji that's made of several characters" {
+  emoji = each("❤\u{fe0f}", "👍🏽", "👨\u{200d}👩\u{200d}👧", "🇩🇪")
+  expect explained("[{emoji}]blur,echo")[2] == "      ^^^^ ^^^^"
+  expect explained("[{emoji}]camera")[2] == "  ^^^^"
+}
+
+test "a mistake that takes no room is shown as a space, with a caret" {
+  unseen = each("\u{feff}", "\u{200b}", "\u{2060}")
+  expect explained("{unseen}blur") == ["expected a stage's name", "   blur", "  ^"]
+  expect explained("blur={unseen},blur")[1..] == ["  blur= ,blur", "       ^"]
+}
+
+// An accent has no column of its own, unless there's nothing for it to go on.
+expect explained("blur\u{301}")[1..] == ["  blur\u{301}", "     ^"]
+expect explained("\u{301}blur")[1..] == ["   blur", "  ^"]
+
+test "a place that's outside the text is the caller's mistake" {
+  refusal = Refusal { reason: :syntax, message: "", places: [Place { start: 2, end: 5 }] }
+  sim.allow_panics(1)
+  expect tasks.isolated(() => refusal.explain("blur")) fails _
+}
+
+// Returns each row that's drawn, and its carets. There's just one, or else each has a heading.
+fn rows_of(lines: [Text]) -> List<(Text, Text)> {
+  if lines is [_, row, carets] { return [(row, carets)] }
+
+  expect lines.size > 3
+  lines[1..].chunks(3).map(group => {
+    [heading, row, carets] = group else panic("a row takes three lines")
+    expect heading.starts_with("line ")
+    (copy row, copy carets)
+  })
+}
+
+const chain_parts: List<Text> = [
+  "blur",
+  "mix",
+  "split",
+  "echo",
+  "[a]",
+  "[é]",
+  ",",
+  ";",
+  "=",
+  ":",
+  "count=",
+  "3",
+  "'",
+  `\`,
+  " ",
+  "写",
+]
+
+test "whatever is refused can be explained" (pieces: List<Piece>) {
+  text = each("", "blur", "[a]mix=") + sample.text_of(chain_parts, pieces)
+  lines = explained(text)
+  expect lines.is_empty() or rows_of(lines).all(((_, carets)) => carets.has('^'))
+}
+
+// Blames the middle one of three parts of a text, which is found again by the brackets around it.
+fn expect_underlined(before: Str, blamed: Str, after: Str) {
+  start = before.size + 1
+  place = Place { start, end: start + blamed.size }
+  drawn =
+    Refusal { reason: :syntax, message: "", places: [place] }.explain("{before}<{blamed}>{after}")
+
+  for (row, carets) in rows_of(drawn.lines().map(line => "{line}")) {
+    expect not row.char_list().any(c => c.is_unsafe_to_print())
+
+    // There's a caret under all that's blamed. An accent is drawn on a bracket, so that may have
+    // one.
+    first = carets.find('^') else panic("nothing is underlined in {drawn}")
+    if row.has('<') {
+      left = unicode.display_width(row.cut('<').0)
+      expect left <= first <= left + 1
+    } else {
+      expect first == 2
+    }
+
+    right = unicode.display_width(row.cut('>').0)
+    expect right <= carets.size <= right + 1
+    expect carets[first..] == "^".repeat(carets.size - first)
+  }
+}
+
+test "any character that's blamed is underlined" {
+  set_time_limit(120s)
+  for code in 0..=0x10_ffff {
+    if Char.of(u32(code)) is some(c) and c is not '<' | '>' { expect_underlined("", "{c}", "") }
+  }
+}
+
+// Characters that join, or that aren't one column wide.
+const odd_chars: List<Text> = [
+  "a",
+  "写",
+  "❤",
+  "👩",
+  "🏽",
+  "🇩",
+  "\u{fe0f}",
+  "\u{200d}",
+  "\u{200b}",
+  "\u{301}",
+  "\r",
+  "\n",
+]
+
+test "the carets are under what's blamed, whatever is around it" (
+  before: List<Piece>,
+  first: Piece,
+  rest: List<Piece>,
+  after: List<Piece>,
+) {
+  expect_underlined(
+    sample.text_of(odd_chars, before),
+    sample.text_of(odd_chars, [first] + rest),
+    sample.text_of(odd_chars, after),
+  )
 }

@@ -1,6 +1,20 @@
-// Whatever was written, printing one of the package's failures can't control a terminal.
+// How the package's failures print, as in "{refusal}". None of them can control a terminal.
 import chains { Catalog, Declaration, Entry, OptionSpec, StageSpec }
 import /src/sample
+
+test "a refusal prints with its offsets" {
+  expect chains.parse(sample.studio(), "split[a][a]") fails refusal
+    and "{refusal}" == "[a] is produced more than once (at offsets 5, 8)"
+
+  expect chains.parse(sample.studio(), "blur,") fails refusal
+    and "{refusal}" == "expected a stage's name (at offset 5)"
+}
+
+test "a refusal prints an escape character as a space, and its message keeps it" {
+  expect chains.parse(sample.studio(), "blur[\u{1b}c];blur[\u{1b}c]") fails refusal
+    and "{refusal}" == "[ c] is produced more than once (at offsets 4, 13)"
+    and refusal.message == "[\u{1b}c] is produced more than once"
+}
 
 // ASCII's spaces are left out, since a label can't hold one.
 fn unsafe_chars() -> List<Char> {
