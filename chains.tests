@@ -53,7 +53,7 @@ test "a stage's options are read by name and type" {
   expect parse(known, "title=x:1:0:false").stages[0].flag("bold") == false
 }
 
-test "each kind of refusal reaches the caller" {
+test "refusals for syntax, a value, a type, a label and a loop reach the caller" {
   known = sample.studio()
   expect parse(known, "blur,") fails Refusal { reason: :syntax, .. }
   expect parse(known, "blur=x") fails Refusal { reason: :bad_value, .. }

@@ -179,7 +179,7 @@ expect complaint("blur", [image("in"), image("z")], [image("out"), image("a")]).
 expect complaint("blur", [optional(image("logo")), image("in")])
   == "unused_entry @4: the required input [in] isn't used"
 
-test "the old mistakes come first, and then the new ones in their order" {
+test "a chain's own mistakes come first, and then those against its entries, in their order" {
   expect complaint("[in]blur[in]").starts_with("stage_loop blur@4:")
 
   inputs = [pipe("in"), sound("voice"), sound("spare")]

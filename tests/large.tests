@@ -58,7 +58,7 @@ test "a count that the catalog allows can't use up the memory" {
     and refusal.reason == :too_many_ports
 }
 
-test "nor can one that's beside a count that the labels might raise" {
+test "a huge count can't use up the memory beside one that the labels might raise" {
   huge = PortSpec { name: "in", type: "image", count_option: "n" }
   inputs = List.filled(200, huge) + [PortSpec { ..huge, count_option: "extra" }]
   option = OptionSpec { name: "n", accepts: :integer(0, Size.largest()), default: :integer(0) }
@@ -70,7 +70,7 @@ test "nor can one that's beside a count that the labels might raise" {
     and refusal.reason == :too_many_ports
 }
 
-test "nor can many stages that each have a modest count" {
+test "many stages that each have a modest count can't use up the memory" {
   // Each stage has 100,000 ports, so the eleventh is over the default limit.
   stage = "split=99999;"
   expect chains.parse(sample.studio(), stage.repeat(size)) fails refusal

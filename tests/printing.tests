@@ -43,7 +43,7 @@ test "a refusal prints a space for each unsafe character, and its message keeps 
   }
 }
 
-test "so do the failures of a declaration and a catalog, whose names may be outside text too" {
+test "a bad entry or stage prints a space for each unsafe character, and its name keeps them" {
   var known = Catalog.new()
   for c in unsafe_chars() + ['\t', '\n', '\r', '\u{c}'] {
     name = "[{c}]"
