@@ -61,3 +61,22 @@ test "refusals for syntax, a value, a type, a label and a loop reach the caller"
   expect parse(known, "split[a][a]") fails Refusal { reason: :label_produced_twice, .. }
   expect parse(known, "[a]blur,blur[a]") fails Refusal { reason: :stage_loop, .. }
 }
+
+fn blame(text: Str, known: Catalog = sample.studio()) -> Text {
+  sample.blame(text, each => { _ = parse(known, each) })
+}
+
+test "of several mistakes, just the one that's checked first is reported" {
+  expect blame("blru,blur=") == "syntax @10"
+  expect blame("blur[a];blur[a];blru") == "unknown_stage blru@16"
+  expect blame("[a][b]cut[b];blur[b]") == "label_produced_twice [b]@9 [b]@17"
+  expect blame("[a][b]cut[b]") == "incompatible_types [b]@9 [b]@3"
+}
+
+test "a stage whose required option accepts nothing can be added, and is always refused" {
+  accepts = each(Accepts.integer(5, 1), Accepts.choice([]))
+  var known = Catalog.new()
+  known.add(StageSpec { name: "f", options: [OptionSpec { name: "n", accepts }] })
+  expect blame("f", known) == "missing_option f@0"
+  expect blame("f=3", known) == "bad_value 3@2"
+}

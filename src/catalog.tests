@@ -45,6 +45,13 @@ test "only a bounded integer option that can't be negative may count ports" {
   expect flaw_of(StageSpec { ..bad, outputs: ports }) == :bad_count_option("n")
 }
 
+test "a count may go up to 2^56, and no higher" {
+  outputs: List<PortSpec> = [PortSpec { name: "out", type: "image", count_option: "n" }]
+  expect flaw_of(StageSpec { ..with_option("n", :integer(1, 1 << 56)), outputs }) is none
+  expect flaw_of(StageSpec { ..with_option("n", :integer(1, (1 << 56) + 1)), outputs })
+    == :bad_count_option("n")
+}
+
 test "a second stage of the same name is refused, and the first is kept" {
   var catalog = Catalog.new()
   first = with_option("n", :flag)

@@ -77,6 +77,17 @@ expect with_a_spare("split[out],blur") == "split.0>out blur.0>spare"
 expect attached(parse("split,threshold", outputs: [image("out"), mask("m")]))
   == "in>split.0 split.1>out threshold.0>m"
 
+test "final outputs choose before leftovers, and labels before both" {
+  outputs = [image("out"), optional(image("a")), optional(image("b"))]
+  plan = parse("split,split", none, outputs)
+  expect plan.open_outputs == [id(0, 1), id(1, 0), id(1, 1)]
+  expect attached(plan) == "?>split.0 split.1>b split.0>out split.1>a"
+
+  labeled = parse("split[x][y][b];[x]blur;[y]blur", none, outputs)
+  expect labeled.stages[0].integer("count") == 3
+  expect attached(labeled) == "?>split.0 split.2>b blur.0>out blur.0>a"
+}
+
 test "with nothing declared, a typo is just an open port" {
   text = "[in]blur[soft];[sotf]blur"
   plan = parse(text, none, none)

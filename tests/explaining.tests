@@ -61,6 +61,18 @@ test "a text of 76 columns is drawn whole, and one of 77 is cut" {
   expect explained(" {text}")[1..] == ["line 1, column 78:", "  ,", "   ^"]
 }
 
+expect explained(" ".repeat(74) + "blru") == [
+  "there's no stage named blru",
+  "line 1, column 75:",
+  " ".repeat(76) + "bl",
+  " ".repeat(76) + "^^",
+  "line 1, column 77:",
+  "  ru",
+  "  ^^",
+]
+
+expect explained("blur,\r\nblru")[1..] == ["line 2, column 1:", "  blru", "  ^^^^"]
+
 test "a character that's wider than a row has one to itself" {
   wide = "\u{1100}".repeat(40)
   before = each("", "a")

@@ -24,6 +24,10 @@ expect words(each(`title=it\'s`, `title='it'\''s'`)) == "it's"
 expect words(each(`title='C:\temp'`, `title=C\:\\temp`)) == `C:\temp`
 expect words(each("title='a\nb'", "title=a\\\nb")) == "a\nb"
 
+// A backslash escapes one character, so a carriage return and a line feed need one each.
+expect blame("title=a\\\r\nb") == "syntax \n@9"
+expect words("title=a\\\r\\\nb") == "a\r\nb"
+
 expect blame(`title="12:30"`) == `syntax "@6`
 expect blame(`title=a:font="b"`) == `syntax "@13`
 expect words(`title='"12:30"'`) == `"12:30"`
