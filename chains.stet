@@ -15,6 +15,7 @@ import ./src/options
 import ./src/order
 import ./src/plan
 import ./src/refusal
+import ./src/side
 import ./src/stage
 import ./src/syntax
 import ./src/wiring
@@ -41,7 +42,7 @@ pub type Attachments = attachments.Attachments
 pub type Stage = stage.Stage
 pub type Port = stage.Port
 pub type PortId = stage.PortId
-pub type Side = node.Side
+pub type Side = side.Side
 pub type Setting = options.Setting
 pub type Value = options.Value
 

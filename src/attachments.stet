@@ -1,9 +1,9 @@
 // Which of the caller's entries the open ports on one side of a plan are attached to.
 import ./catalog { Catalog }
 import ./declaration { Declaration, Entries }
-import ./node { Side }
 import ./pairing { Candidate }
 import ./rules
+import ./side { Side }
 import ./stage { PortId, Stage }
 
 // If the side isn't declared, nothing is attached and nothing is unused.

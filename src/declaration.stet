@@ -1,6 +1,6 @@
 // What the caller supplies to a chain, and what it takes from it.
-import ./node { Side }
 import ./refusal
+import ./side { Side }
 import ./syntax
 
 // One of the caller's inputs or outputs. A single-use input, such as a pipe, can feed only one

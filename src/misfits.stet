@@ -3,11 +3,11 @@ part misfits_proofs
 
 import ./catalog { Catalog }
 import ./declaration { Declaration, Entries }
-import ./node { Side }
 import ./pairing
 import ./plan as planning { Plan }
 import ./refusal { Place, Reason, Refusal }
 import ./rules
+import ./side { Side }
 import ./stage { Port, PortId }
 
 // The ways in which a port may not fit, in the order that they're reported.

@@ -4,13 +4,8 @@ part node_proofs
 import ./catalog { Catalog, PortSpec, StageSpec }
 import ./options { OptionSpec, Setting }
 import ./refusal { Place, Refusal }
+import ./side { Side }
 import ./syntax { Call, Word }
-
-pub type Side = input | output
-
-pub fn Side.opposite(self) -> Side {
-  if self is :input { :output } else { :input }
-}
 
 // One side of a node, with an item in specs for each port. The labels belong to the first ports.
 pub data Ports { specs: List<PortSpec>, labels: List<Word> } where labels.size <= specs.size

@@ -2,9 +2,9 @@
 part order_proofs
 
 import ./catalog { Catalog }
-import ./node { Side }
 import ./refusal { Refusal }
 import ./rules
+import ./side { Side }
 import ./stage { Port, PortId, Stage }
 
 // Returns the stages with each after all that feed it, and their peers renumbered to match.

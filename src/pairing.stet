@@ -1,7 +1,7 @@
 // Decides which of the caller's entries each open port gets: first by labels, and then by types.
 import ./catalog { Catalog }
 import ./declaration { Entries, Entry }
-import ./node { Side }
+import ./side { Side }
 
 // An open port that needs an entry. A leftover is an output of a stage that feeds another.
 pub data Candidate { type: Text, label: Text?, is_leftover: Bool }

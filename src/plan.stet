@@ -2,8 +2,8 @@
 import ./attachments { Attachments }
 import ./catalog { Catalog }
 import ./declaration { Declaration, Entries }
-import ./node { Side }
 import ./rules
+import ./side { Side }
 import ./stage { Port, PortId, Stage }
 
 // From an output to the input that it feeds.

@@ -1,6 +1,6 @@
 // What it means for stages to be connected correctly. Only claims use these definitions.
 import ./catalog { Catalog }
-import ./node { Side }
+import ./side { Side }
 import ./stage { PortId, Stage }
 
 pub spec fn has_port(stages: [Stage], side: Side, id: PortId) -> Bool {

@@ -1,7 +1,7 @@
 // Stages whose ports know what they're connected to.
-import ./node { Side }
 import ./options { Setting, Value }
 import ./refusal { Place }
+import ./side { Side }
 
 // The index of a stage, and of a port among that stage's inputs or among its outputs.
 pub data PortId { stage: Size, port: Size }

@@ -1,8 +1,9 @@
 // Decides which ports are connected: first by their labels, and then between neighbors.
 import ./catalog { Catalog }
-import ./node { Node, Ports, Side }
+import ./node { Node, Ports }
 import ./refusal { Place, Refusal }
 import ./rules
+import ./side { Side }
 import ./stage { Port, PortId, Stage }
 import ./syntax { Word }
 
