@@ -2,6 +2,7 @@
 part node_proofs
 
 import ./catalog { Catalog, PortSpec, StageSpec }
+import ./expansion { count_for, have_counts, ports_for }
 import ./options { OptionSpec, Setting }
 import ./refusal { Place, Refusal }
 import ./side { Side }
@@ -64,17 +65,17 @@ fn resolve(catalog: Catalog, call: Call, room: Size) -> Node? {
   }
 
   settings = raise_counts(stage, call, options.bind(call.name, stage.options, call.arguments))
-  input_specs = try expand(stage.inputs, settings, room)
-  output_specs = try expand(stage.outputs, settings, room - input_specs.size)
-  inputs = attach(call.name, :input, input_specs, call.input_labels)
-  outputs = attach(call.name, :output, output_specs, call.output_labels)
+  input_specs = try expansion.expand(stage.inputs, settings, room)
+  output_specs = try expansion.expand(stage.outputs, settings, room - input_specs.size)
+  inputs = label_ports(call.name, :input, input_specs, call.input_labels)
+  outputs = label_ports(call.name, :output, output_specs, call.output_labels)
   Node { name: call.name, settings, inputs, outputs, follows_comma: call.follows_comma }
 }
 
 // Raises the counts that weren't written, so that the labels on both sides have ports.
 fn raise_counts(stage: StageSpec, call: Call, take bound: List<Setting>) -> List<Setting> {
   proved require options.conforms(bound, stage.options)
-  proved require can_count(stage.inputs, bound) and can_count(stage.outputs, bound)
+  proved require have_counts(stage.inputs, bound) and have_counts(stage.outputs, bound)
   claim never panics
   claim options.conforms(result, stage.options)
   claim are_raised(stage, call, old bound, result)
@@ -99,7 +100,7 @@ fn raise_counts(stage: StageSpec, call: Call, take bound: List<Setting>) -> List
 data Need { at: Size, count: Size }
 
 fn needed_count(specs: [PortSpec], settings: [Setting], labels: [Word]) -> Need? {
-  proved require can_count(specs, settings)
+  proved require have_counts(specs, settings)
   claim never panics
   claim if result is some(need) { need.at < settings.size }
   claim every at, setting in settings {
@@ -122,7 +123,7 @@ fn needed_count(specs: [PortSpec], settings: [Setting], labels: [Word]) -> Need?
     if spec.count_option == name {
       repeats += 1
     } else {
-      left -= min(left, port_count(spec, settings))
+      left -= min(left, expansion.port_count(spec, settings))
     }
   }
 
@@ -162,48 +163,15 @@ fn only_unwritten_count(specs: [PortSpec], settings: [Setting]) -> Size? {
   found
 }
 
-// A count stops at the most that its option accepts, which leaves `attach` a label to refuse.
+// A count stops at the most that its option accepts, which leaves `label_ports` a label to refuse.
 fn raise(edit setting: Setting, option: OptionSpec, needed: Size) {
   if setting.value is :integer(count) and option.accepts is :integer(_, high) and count < needed {
     setting.value = :integer(min(needed, high))
   }
 }
 
-// Repeats each spec once for every port that it stands for, or returns none if there isn't room.
-fn expand(specs: [PortSpec], settings: [Setting], room: Size) -> List<PortSpec>? {
-  proved require every spec in specs { has_count(spec, settings) }
-  claim never panics
-  claim if result is some(ports) { ports == ports_for(specs, settings) }
-  claim (result is none) == (ports_for(specs, settings).size > room)
-
-  var ports = List<PortSpec>()
-  for at, spec in specs {
-    invariant ports == ports_for(specs[..at], settings) and ports.size <= room
-
-    count = port_count(spec, settings)
-
-    // This has to come before the ports are made, since they may not fit in memory.
-    if count > room - ports.size { return none }
-    ports.grow_by(count, spec)
-  }
-
-  ports
-}
-
-fn port_count(spec: PortSpec, settings: [Setting]) -> Size {
-  proved require has_count(spec, settings)
-  claim never panics
-  claim result == count_for(spec, settings)
-
-  name = spec.count_option else return 1
-  if settings.first_where(setting => setting.name == name)?.value is some(:integer(count)) {
-    return count
-  }
-
-  panic("a catalog only lets an integer option count ports")
-}
-
-fn attach(stage: Word, side: Side, take specs: List<PortSpec>, labels: [Word]) -> Ports {
+// Gives the labels to the first ports, and fails at the first label that has none.
+fn label_ports(stage: Word, side: Side, take specs: List<PortSpec>, labels: [Word]) -> Ports {
   if labels.get(specs.size) is some(extra) {
     count = specs.size.with_noun(side.name, "{side.name}s")
     message = "{stage.text} has {count}, so there's no port for [{extra.text}]"
@@ -272,24 +240,6 @@ spec fn lacks_room(catalog: Catalog, call: Call, room: Int) -> Bool {
 // The one place is that of the first label that has no port.
 spec fn is_first_extra(places: [Place], labels: [Word], ports: [PortSpec]) -> Bool {
   ports.size < labels.size and places == [labels[ports.size].place]
-}
-
-// The catalog's ports in their order, each as many times as its count says.
-spec fn ports_for(specs: [PortSpec], settings: [Setting]) -> List<PortSpec> {
-  specs.flat_map(spec => range_list(0, count_for(spec, settings)).map(_ => spec))
-}
-
-spec fn has_count(spec: PortSpec, settings: [Setting]) -> Bool {
-  spec.count_option is none
-    or (settings.find_where(setting => spec.count_option == setting.name) is some(at)
-      and settings[at].value is :integer(n)
-      and 0 <= n <= Size.largest())
-}
-
-spec fn count_for(spec: PortSpec, settings: [Setting]) -> Int {
-  if spec.count_option is none { return 1 }
-  at = settings.find_where(setting => spec.count_option == setting.name) else return 0
-  if settings[at].value is :integer(n) { n } else { 0 }
 }
 
 pub spec fn total_ports(nodes: [Node]) -> Int {

@@ -60,11 +60,6 @@ spec fn ports_if(specs: [PortSpec], settings: [Setting], name: Str, count: Int) 
   specs.sum(spec => if spec.count_option == name { count } else { count_for(spec, settings) })
 }
 
-spec fn can_count(specs: [PortSpec], settings: [Setting]) -> Bool {
-  settings.all_distinct(setting => setting.name)
-    and every spec in specs { has_count(spec, settings) }
-}
-
 // The next three lemmas rule out harm, in terms of the ports that a stage really gets.
 
 pub proof fn written_values_stay(
@@ -85,7 +80,7 @@ pub proof fn labels_that_fit_raise_nothing(
   bound: [Setting],
   settings: [Setting],
 ) {
-  require can_count(stage.inputs, bound) and can_count(stage.outputs, bound)
+  require have_counts(stage.inputs, bound) and have_counts(stage.outputs, bound)
   require are_raised(stage, call, bound, settings)
   require call.input_labels.size <= ports_for(stage.inputs, bound).size
   require call.output_labels.size <= ports_for(stage.outputs, bound).size
@@ -113,7 +108,7 @@ pub proof fn no_label_is_refused_needlessly(
   spec specs = if side is :input { stage.inputs } else { stage.outputs }
   spec labels = if side is :input { call.input_labels } else { call.output_labels }
 
-  require can_count(specs, bound) and options.conforms(bound, stage.options)
+  require have_counts(specs, bound) and options.conforms(bound, stage.options)
   require are_raised(stage, call, bound, settings)
   require at < bound.size and is_only_unwritten(specs, bound, bound[at].name)
 
@@ -132,7 +127,7 @@ pub proof fn no_label_is_refused_needlessly(
 
 // A count that's no smaller gives no fewer ports.
 proof fn keeps_its_ports(specs: [PortSpec], settings: [Setting], at: Size, count: Int) {
-  require can_count(specs, settings)
+  require have_counts(specs, settings)
   require at < settings.size and settings[at].value is :integer(start) and start <= count
   claim ports_if(specs, settings, settings[at].name, count) >= ports_for(specs, settings).size
 }
