@@ -1,9 +1,8 @@
 // Looks a call up in the catalog, to find its settings and its ports.
-part node_proofs
-
-import ./catalog { Catalog, PortSpec, StageSpec }
-import ./expansion { count_for, have_counts, ports_for }
-import ./options { OptionSpec, Setting }
+import ./catalog { Catalog, PortSpec }
+import ./expansion { ports_for }
+import ./options { Setting }
+import ./raising
 import ./refusal { Place, Refusal }
 import ./side { Side }
 import ./syntax { Call, Word }
@@ -64,110 +63,13 @@ fn resolve(catalog: Catalog, call: Call, room: Size) -> Node? {
     fail Refusal { reason: :unknown_stage, message, places: [call.name.place] }
   }
 
-  settings = raise_counts(stage, call, options.bind(call.name, stage.options, call.arguments))
+  bound = options.bind(call.name, stage.options, call.arguments)
+  settings = raising.raise_counts(stage, call, bound)
   input_specs = try expansion.expand(stage.inputs, settings, room)
   output_specs = try expansion.expand(stage.outputs, settings, room - input_specs.size)
   inputs = label_ports(call.name, :input, input_specs, call.input_labels)
   outputs = label_ports(call.name, :output, output_specs, call.output_labels)
   Node { name: call.name, settings, inputs, outputs, follows_comma: call.follows_comma }
-}
-
-// Raises the counts that weren't written, so that the labels on both sides have ports.
-fn raise_counts(stage: StageSpec, call: Call, take bound: List<Setting>) -> List<Setting> {
-  proved require options.conforms(bound, stage.options)
-  proved require have_counts(stage.inputs, bound) and have_counts(stage.outputs, bound)
-  claim never panics
-  claim options.conforms(result, stage.options)
-  claim are_raised(stage, call, old bound, result)
-
-  for_inputs = needed_count(stage.inputs, bound, call.input_labels)
-  for_outputs = needed_count(stage.outputs, bound, call.output_labels)
-
-  var settings = bound
-  if for_inputs is some(need) {
-    raise(edit settings[need.at], stage.options[need.at], need.count)
-  }
-
-  if for_outputs is some(need) {
-    raise(edit settings[need.at], stage.options[need.at], need.count)
-  }
-
-  settings
-}
-
-// An option's index, and the smallest count that gives each label on one side a port. That may be
-// less than its default.
-data Need { at: Size, count: Size }
-
-fn needed_count(specs: [PortSpec], settings: [Setting], labels: [Word]) -> Need? {
-  proved require have_counts(specs, settings)
-  claim never panics
-  claim if result is some(need) { need.at < settings.size }
-  claim every at, setting in settings {
-    every count: Size {
-      asks_for_more(specs, settings, labels, setting.name, count)
-        == (result is some(need) and need.at == at and count < need.count)
-    }
-  }
-
-  if labels.is_empty() { return none }
-  option = try only_unwritten_count(specs, settings)
-  name = settings[option].name
-
-  // The other ports are taken off the labels, since their own total could overflow.
-  var left = labels.size, repeats = 0
-  for at, spec in specs {
-    invariant repeats == specs[..at].count(each => each.count_option == name)
-    invariant left == max(labels.size - ports_if(specs[..at], settings, name, 0), 0)
-
-    if spec.count_option == name {
-      repeats += 1
-    } else {
-      left -= min(left, expansion.port_count(spec, settings))
-    }
-  }
-
-  prove specs.any(spec => spec.count_option == name)
-  prove repeats > 0
-  prove every count: Size {
-    ports_if(specs, settings, name, count) == ports_if(specs, settings, name, 0) + count * repeats
-  }
-
-  Need { at: option, count: left.ceil_div(repeats) }
-}
-
-// Returns none if several unwritten options count these ports, since any choice would be a guess.
-fn only_unwritten_count(specs: [PortSpec], settings: [Setting]) -> Size? {
-  proved require settings.all_distinct(setting => setting.name)
-  claim if result is some(at) { at < settings.size }
-  claim every at, setting in settings {
-    (result == at) == is_only_unwritten(specs, settings, setting.name)
-  }
-
-  var found: Size? = none
-  for at, spec in specs {
-    invariant if found is some(option) {
-      option < settings.size and is_only_unwritten(specs[..at], settings, settings[option].name)
-    } else {
-      every earlier in specs[..at] {
-        if earlier.count_option is some(name) { not is_unwritten(settings, name) }
-      }
-    }
-
-    name = spec.count_option else continue
-    option = settings.find_where(each => each.name == name and each.place is none) else continue
-    if found is some(other) and other != option { return none }
-    found = option
-  }
-
-  found
-}
-
-// A count stops at the most that its option accepts, which leaves `label_ports` a label to refuse.
-fn raise(edit setting: Setting, option: OptionSpec, needed: Size) {
-  if setting.value is :integer(count) and option.accepts is :integer(_, high) and count < needed {
-    setting.value = :integer(min(needed, high))
-  }
 }
 
 // Gives the labels to the first ports, and fails at the first label that has none.
@@ -192,7 +94,7 @@ pub spec fn is_resolved(catalog: Catalog, call: Call, node: Node) -> Bool {
   catalog.get(call.name.text) is some(stage)
     and node.name == call.name
     and node.follows_comma == call.follows_comma
-    and are_settled(stage, call, node.settings)
+    and raising.are_settled(stage, call, node.settings)
     and options.conforms(node.settings, stage.options)
     and node.inputs.specs == ports_for(stage.inputs, node.settings)
     and node.outputs.specs == ports_for(stage.outputs, node.settings)
@@ -222,7 +124,7 @@ spec fn blames_this_call(catalog: Catalog, call: Call, room: Int, refusal: Refus
   match refusal.reason {
     :too_many_ports => lacks_room(catalog, call, room) and refusal.places == [call.name.place]
     :too_many_labels => any settings: List<Setting> {
-      are_settled(stage, call, settings)
+      raising.are_settled(stage, call, settings)
         and (is_first_extra(refusal.places, call.input_labels, ports_for(stage.inputs, settings))
           or is_first_extra(refusal.places, call.output_labels, ports_for(stage.outputs, settings)))
     }
@@ -232,7 +134,7 @@ spec fn blames_this_call(catalog: Catalog, call: Call, room: Int, refusal: Refus
 
 spec fn lacks_room(catalog: Catalog, call: Call, room: Int) -> Bool {
   catalog.get(call.name.text) is some(stage) and any settings: List<Setting> {
-    are_settled(stage, call, settings)
+    raising.are_settled(stage, call, settings)
       and ports_for(stage.inputs, settings).size + ports_for(stage.outputs, settings).size > room
   }
 }
