@@ -1,7 +1,7 @@
 // The stages that a chain string may use, and which types of port may be connected.
 import ./options { OptionSpec, Setting }
-import ./refusal
 import ./syntax
+import ./terminal
 
 // One port, or as many as the integer option named by count_option says.
 pub data PortSpec { name: Text, type: Text, count_option: Text? = none }
@@ -38,7 +38,7 @@ pub BadStage is Shown {
         "{option} has to be an integer option with an upper bound, and not negative"
     }
 
-    refusal.one_line("can't add the stage {@name}: {why}")
+    terminal.blank_controls("can't add the stage {@name}: {why}")
   }
 }
 

@@ -1,7 +1,7 @@
 // What the caller supplies to a chain, and what it takes from it.
-import ./refusal
 import ./side { Side }
 import ./syntax
+import ./terminal
 
 // One of the caller's inputs or outputs. A single-use input, such as a pipe, can feed only one
 // port. An output never has more than one, so marking it changes nothing.
@@ -19,7 +19,7 @@ pub BadEntry is Shown {
       :repeated_name => "another input or output has that name"
     }
 
-    refusal.one_line("can't declare '{@name}': {why}")
+    terminal.blank_controls("can't declare '{@name}': {why}")
   }
 }
 

@@ -1,5 +1,6 @@
 // What's wrong with a chain string, and where.
 import unicode
+import ./terminal
 
 // A stretch of the chain string, as byte offsets. The end is just past its last byte.
 pub data Place { start: Size, end: Size } where start <= end
@@ -32,7 +33,8 @@ pub data Refusal { reason: Reason, message: Text, places: List<Place> }
 pub Refusal is Shown {
   fn text(self) -> Text {
     offsets = @places.map(place => "{place.start}").join(", ")
-    "{one_line(@message)} (at {if @places.size == 1 { "offset" } else { "offsets" }} {offsets})"
+    noun = if @places.size == 1 { "offset" } else { "offsets" }
+    "{terminal.blank_controls(@message)} (at {noun} {offsets})"
   }
 }
 
@@ -54,7 +56,7 @@ pub fn Refusal.explain(self, text: Str) -> Text {
   }
 
   rows = cut_into_rows(text, is_blamed)
-  var drawn = one_line(@message)
+  var drawn = terminal.blank_controls(@message)
   for row in rows {
     if rows.size > 1 {
       first_caret = row.carets.find('^') else continue
@@ -100,16 +102,6 @@ fn cut_into_rows(text: Str, is_blamed: [Bool]) -> List<Row> {
 
 // A grapheme needs at least one column, or no caret could go under it.
 fn visible(grapheme: Str) -> Text {
-  shown = one_line(grapheme)
+  shown = terminal.blank_controls(grapheme)
   if unicode.display_width(shown) == 0 { " " } else { shown }
-}
-
-// Returns the text with a space for each character that could control a terminal.
-pub fn one_line(text: Str) -> Text {
-  var line = ""
-  for c in text.chars {
-    line.push_char(if c.is_unsafe_to_print() { ' ' } else { c })
-  }
-
-  line
 }
