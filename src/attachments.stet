@@ -1,7 +1,9 @@
 // Which of the caller's entries the open ports on one side of a plan are attached to.
+//
+// An output is final if its stage feeds no other, and is otherwise a leftover.
 import ./catalog { Catalog }
 import ./declaration { Declaration, Entries }
-import ./pairing { Candidate }
+import ./pairing { Candidate, Round }
 import ./rules
 import ./side { Side }
 import ./stage { PortId, Stage }
@@ -38,17 +40,22 @@ pub fn attach(
   claim follows_the_pairing(catalog, declared, stages, side, open, result)
 
   entries = declared.entries(side) else return Attachments {}
-  feeds_another = stages.map(each => each.outputs.any(output => output.peer is not none))
+  rounds = stages.map(each => round_of(each, side))
   ports = open.map(id => {
     port = stages[id.stage].ports(side)[id.port]
-    Candidate {
-      type: port.type,
-      label: port.label,
-      is_leftover: side is :output and feeds_another[id.stage],
-    }
+    Candidate { type: port.type, label: port.label, round: rounds[id.stage] }
   })
 
   record(open, entries, pairing.pair(catalog, side, ports, entries))
+}
+
+// Inputs and final outputs choose in the first round, and leftovers in the second.
+fn round_of(stage: Stage, side: Side) -> Round {
+  if side is :output and stage.outputs.any(output => output.peer is not none) {
+    :second
+  } else {
+    :first
+  }
 }
 
 // There's a choice for each open port, which is the position of its entry.
@@ -116,13 +123,16 @@ pub spec fn follows_the_pairing(
     }
 }
 
+// There's a candidate for each open port. Building them here with `map` would be shorter, and this
+// package's proofs would pass, but an importer's give up on it. test/importer.sh would show that.
 spec fn are_candidates(ports: [Candidate], stages: [Stage], side: Side, open: [PortId]) -> Bool {
   require every id in open { rules.has_port(stages, side, id) }
 
   ports.size == open.size and every index, id in open {
     ports[index].type == stages[id.stage].ports(side)[id.port].type
       and ports[index].label == stages[id.stage].ports(side)[id.port].label
-      and ports[index].is_leftover == (side is :output and rules.feeds_another(stages[id.stage]))
+      and (ports[index].round is :second)
+        == (side is :output and rules.feeds_another(stages[id.stage]))
   }
 }
 

@@ -3,8 +3,12 @@ import ./catalog { Catalog }
 import ./declaration { Entries, Entry }
 import ./side { Side }
 
-// An open port that needs an entry. A leftover is an output of a stage that feeds another.
-pub data Candidate { type: Text, label: Text?, is_leftover: Bool }
+// When an unlabeled port chooses its entry. The leftover outputs wait for the second round, so that
+// they can't take an entry from a final output.
+pub type Round = first | second
+
+// An open port that needs an entry.
+pub data Candidate { type: Text, label: Text?, round: Round }
 
 // Returns the position of each port's entry, or none if there's no entry for it. The ports are the
 // open ones of one side, in written order.
@@ -13,22 +17,12 @@ pub fn pair(catalog: Catalog, side: Side, ports: [Candidate], entries: Entries) 
   claim never panics
   claim terminates
 
+  // The labels choose first, and then each round takes exact types before compatible ones.
   var choices: List<Size?> = ports.map(port => entries.position(try port.label))
-
-  // The leftovers choose last, so that the main output gets what the whole chain made.
-  for leftovers in [false, true] {
-    take_free(
-      edit choices,
-      ports,
-      entries,
-      leftovers,
-      (port_type, entry_type) => port_type == entry_type,
-    )
-    take_free(edit choices, ports, entries, leftovers, (port_type, entry_type) => {
-      fits(catalog, side, port_type, entry_type)
-    })
-  }
-
+  take_free(edit choices, ports, entries, :first, (a, b) => a == b)
+  take_free(edit choices, ports, entries, :first, (a, b) => fits(catalog, side, a, b))
+  take_free(edit choices, ports, entries, :second, (a, b) => a == b)
+  take_free(edit choices, ports, entries, :second, (a, b) => fits(catalog, side, a, b))
   choices
 }
 
@@ -40,13 +34,12 @@ pub fn fits(catalog: Catalog, side: Side, port_type: Str, entry_type: Str) -> Bo
   }
 }
 
-// Gives each unlabeled port that has no entry yet the first free one whose type suits it. It
-// serves either just the leftovers, or just the others.
+// Gives each unlabeled port of this round that has no entry yet the first free one that suits it.
 fn take_free(
   edit choices: [Size?],
   ports: [Candidate],
   entries: Entries,
-  leftovers: Bool,
+  round: Round,
   suits: fn(Str, Str) -> Bool,
 ) {
   proved require choices.size == ports.size
@@ -54,7 +47,7 @@ fn take_free(
     if choice is some(at) { at < entries.size }
   }
 
-  claim has_taken_turns(old choices, choices, ports, entries, leftovers, suits, ports.size)
+  claim has_taken_turns(old choices, choices, ports, entries, round, suits, ports.size)
 
   var is_free = List.filled(entries.size, true)
   for choice in choices {
@@ -68,15 +61,13 @@ fn take_free(
       is_free[at] == not any choice in choices { choice == at }
     }
 
-    invariant has_taken_turns(old choices, choices, ports, entries, leftovers, suits, index)
+    invariant has_taken_turns(old choices, choices, ports, entries, round, suits, index)
     invariant every type, end in resume_at {
       end <= entries.size
         and every at in 0..end { not (is_free[at] and suits(type, entries.value_at(at).type)) }
     }
 
-    if port.is_leftover != leftovers or port.label is not none or choices[index] is not none {
-      continue
-    }
+    if port.round != round or port.label is not none or choices[index] is not none { continue }
 
     var at = resume_at.get(port.type) else 0
     while at < entries.size and not (is_free[at] and suits(port.type, entries.value_at(at).type)) {
@@ -154,33 +145,31 @@ spec fn prefers(port: Candidate, entries: Entries, at: Int, choice: Size?) -> Bo
   if is_exact == (entries.value_at(chosen).type == port.type) { at < chosen } else { is_exact }
 }
 
-// A label has most right to an entry, then a port that isn't a leftover, then a port of exactly its
+// A label has most right to an entry, then a port of the first round, then a port of exactly its
 // type, and then the earlier port.
 spec fn outranks(ports: [Candidate], rival: Int, index: Int, entry: Entry) -> Bool {
   require 0 <= rival < ports.size and 0 <= index < ports.size
 
   if ports[rival].label is not none { return true }
-  if ports[rival].is_leftover != ports[index].is_leftover { return ports[index].is_leftover }
+  if ports[rival].round != ports[index].round { return ports[rival].round is :first }
 
   is_exact = ports[rival].type == entry.type
   if is_exact == (ports[index].type == entry.type) { rival < index } else { is_exact }
 }
 
-// Each of the first ports that needed an entry took the first suitable one that was free by then.
+// Up to `done`, each port of this round that needed an entry took the first suitable one that was
+// free by then.
 spec fn has_taken_turns(
   before: [Size?],
   after: [Size?],
   ports: [Candidate],
   entries: Entries,
-  leftovers: Bool,
+  round: Round,
   suits: fn(Str, Str) -> Bool,
   done: Int,
 ) -> Bool {
   before.size == ports.size and after.size == ports.size and every index, port in ports {
-    if index >= done
-        or port.is_leftover != leftovers
-        or port.label is not none
-        or before[index] is not none {
+    if index >= done or port.round != round or port.label is not none or before[index] is not none {
       after[index] == before[index]
     } else {
       (if after[index] is some(at) {

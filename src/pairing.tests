@@ -1,13 +1,13 @@
 import ./declaration { Entry }
 import ./sample
 
-// Each port is written as its type or as type:label, after a + if it's a leftover, and each entry
-// as its type. The entries are named a, b, c and so on. Returns the name that each port gets, or -
-// if it gets none.
+// Each port is written as its type or as type:label, after a + if it's in the second round, and
+// each entry as its type. The entries are named a, b, c and so on. Returns the name that each port
+// gets, or - if it gets none.
 fn paired(side: Side, port_words: Str, entry_types: Str) -> Text {
   ports = port_words.words().map(word => {
     (type, label) = word.trim_prefix("+").cut(':')
-    Candidate { type, label, is_leftover: word.starts_with("+") }
+    Candidate { type, label, round: if word.starts_with("+") { :second } else { :first } }
   })
 
   types = entry_types.words().list()
@@ -40,7 +40,7 @@ expect paired(:input, "mask", "image") == "-"
 expect paired(:output, "mask", "image") == "a"
 expect paired(:output, "image", "mask") == "-"
 
-// The leftovers choose after both of the others' steps, by the same two. Their labels still count.
+// The second round comes after both steps of the first, and has the same two. Labels don't wait.
 expect paired(:output, "+image image +image image", "image image image image") == "c a d b"
 expect paired(:output, "+image mask", "image") == "- a"
 expect paired(:output, "+mask +image image", "image image") == "- b a"
