@@ -96,8 +96,12 @@ pub fn parse(
       and misfits.has_none(known, declared, result, :label_on_wrong_side)
   }
 
-  // The caller's main output doesn't get a picture that skipped the chain's last stages.
-  claim if succeeds { plan.favors_final_outputs(known, declared, result) }
+  // Among the unlabeled outputs, a leftover never takes an entry from a final one.
+  claim if succeeds {
+    attachments.favors_final_outputs(
+      known, declared, result.stages, result.open_outputs, result.attached_outputs,
+    )
+  }
 
   // A chain is only refused for a mistake that it has, so one that has none is accepted.
   claim if fails refusal and syntax.read_calls(text) returns calls {

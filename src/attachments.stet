@@ -145,3 +145,49 @@ spec fn records(found: Attachments, open: [PortId], entries: Entries, choices: [
     }
   }
 }
+
+// What the rounds are for: an unlabeled leftover never takes an entry from an unlabeled final
+// output.
+pub spec fn favors_final_outputs(
+  catalog: Catalog,
+  declared: Declaration,
+  stages: [Stage],
+  open: [PortId],
+  found: Attachments,
+) -> Bool {
+  require every id in open { rules.has_port(stages, :output, id) }
+
+  entries = declared.entries(:output) else return true
+
+  every final in open {
+    every leftover in open {
+      output = stages[final.stage].outputs[final.port]
+      if output.label is none
+          and stages[leftover.stage].outputs[leftover.port].label is none
+          and not rules.feeds_another(stages[final.stage])
+          and rules.feeds_another(stages[leftover.stage])
+          and found.entry_of(leftover) is some(name)
+          and entries.position(name) is some(taken) {
+        has_better_entry(catalog, entries, output.type, found.entry_of(final), taken)
+      }
+    }
+  }
+}
+
+// If an output of this type fits the entry that's taken, the one that it holds is declared earlier,
+// or is a closer match for its type.
+spec fn has_better_entry(
+  catalog: Catalog,
+  entries: Entries,
+  type: Str,
+  held: Str?,
+  taken: Size,
+) -> Bool {
+  require taken < entries.size
+
+  not catalog.is_compatible(type, entries.value_at(taken).type)
+    or (held is some(name)
+      and entries.position(name) is some(own)
+      and (own < taken
+        or (entries.value_at(own).type == type and entries.value_at(taken).type != type)))
+}

@@ -1,7 +1,7 @@
 // What a chain string is parsed into.
 import ./attachments { Attachments }
 import ./catalog { Catalog }
-import ./declaration { Declaration, Entries }
+import ./declaration { Declaration }
 import ./rules
 import ./side { Side }
 import ./stage { Port, PortId, Stage }
@@ -131,43 +131,6 @@ pub spec fn is_attached(catalog: Catalog, declared: Declaration, plan: Plan) -> 
     and attachments.follows_the_pairing(
       catalog, declared, plan.stages, :output, plan.open_outputs, plan.attached_outputs,
     )
-}
-
-// An output that's left over along the way never takes an entry from one that ends a chain.
-pub spec fn favors_final_outputs(catalog: Catalog, declared: Declaration, plan: Plan) -> Bool {
-  entries = declared.entries(:output) else return true
-
-  every final in plan.open_outputs {
-    every leftover in plan.open_outputs {
-      if plan.output(final).label is none
-          and plan.output(leftover).label is none
-          and not rules.feeds_another(plan.stages[final.stage])
-          and rules.feeds_another(plan.stages[leftover.stage])
-          and plan.attached_outputs.entry_of(leftover) is some(name)
-          and entries.position(name) is some(taken) {
-        has_better_entry(catalog, entries, plan, final, taken)
-      }
-    }
-  }
-}
-
-// If the output fits the entry that's taken, it has another. That's of its own type, or comes
-// first.
-spec fn has_better_entry(
-  catalog: Catalog,
-  entries: Entries,
-  plan: Plan,
-  id: PortId,
-  taken: Size,
-) -> Bool {
-  require rules.has_port(plan.stages, :output, id) and taken < entries.size
-
-  type = plan.output(id).type
-  not catalog.is_compatible(type, entries.value_at(taken).type)
-    or (plan.attached_outputs.entry_of(id) is some(name)
-      and entries.position(name) is some(own)
-      and (own < taken
-        or (entries.value_at(own).type == type and entries.value_at(taken).type != type)))
 }
 
 spec fn follows_the_inputs(links: [Connection]) -> Bool {
