@@ -5,6 +5,14 @@
 //     call     = { label } name [ "=" argument { ":" argument } ] { label }
 //     argument = [ name "=" ] value
 //     label    = "[" word "]"
+//     value    = run { "\'" run }
+//     run      = quoted | bare
+//     quoted   = "'" { any character but "'" } "'"
+//     bare     = { plain | "\" escapable }
+//
+// A plain character is any but a line break and : , ; [ ] ' \. Spaces may go between tokens, and
+// those at either end of a value aren't part of it. A value can't be empty or begin with a double
+// quote.
 import scan { Scanner }
 import ./refusal { Place, Refusal }
 
@@ -26,6 +34,7 @@ pub data Call {
 const spaces = ascii_set_where(c => c.is_space())
 const line_breaks = ascii_set("\n\r")
 const value_ends = ascii_set(":,;[]")
+const escaped_quote = `\'`
 const escapable = ascii_set_where(c => c.is_space() or `:,;[]='"\`.bytes.has(c))
 const name_bytes = ascii_set_where(c => c.is_letter() or c.is_digit() or c is '_' | '-' | '.')
 
@@ -157,9 +166,8 @@ fn read_argument(edit input: Scanner) -> Argument {
   Argument { name, place: Place { start, end: value.place.end }, value }
 }
 
-// A value has plain characters, characters escaped by a backslash and 'quoted runs'. Plain
-// whitespace at either end isn't part of it. What's refused here could otherwise swallow the next
-// stages or lose a character with no warning, as an apostrophe or a Windows path would.
+// What's refused in a value could otherwise swallow the next stages or lose a character with no
+// warning, as an apostrophe or a Windows path would.
 fn read_value(edit input: Scanner) -> Word {
   proved require is_reading(input, input.text)
   claim if succeeds { result.place.end <= input.text.size }
@@ -167,60 +175,87 @@ fn read_value(edit input: Scanner) -> Word {
   claim if fails refusal { is_mistake_in(input.text, refusal) }
 
   start = token_start(edit input)
-  var text = "", end = start, may_quote = true
-  loop {
-    invariant end <= input.text.size
-
-    gap_start = input.offset()
-    gap: Text = input.eat_while(spaces)
-    at = input.offset()
-    if is_at_value_end(input) { break }
-    if gap.find_in(line_breaks) is some(offset) { fail misplaced(gap_start + offset, :line_break) }
-
-    c = input.next() else panic("the value hasn't ended")
-    text.add(gap)
-    match c {
-      '\'' if may_quote and gap.is_empty() => text.add(read_quoted(edit input, at))
-      '\'' => fail misplaced(at, :opening_quote)
-      '"' if at == start => fail misplaced(at, :double_quote)
-      '\\' => {
-        escaped = input.peek_byte() else fail expected(input, "a character after the backslash")
-        if not escapable.has(escaped) { fail misplaced(at, :backslash) }
-        _ = input.next()
-        text.push_char(Char(escaped))
-      }
-      else => text.push_char(c)
-    }
-
-    end = input.offset()
-    may_quote = input.text_since(at) == `\'`
-  }
+  if input.peek_byte() == '"' { fail misplaced(start, :double_quote) }
 
   // An empty value has to be written '', since a bare one is more likely an unset shell variable.
-  if end == start { fail expected(input, "a value") }
-  Word { text, place: Place { start, end } }
+  if is_at_value_end(input) { fail expected(input, "a value") }
+
+  var text = ""
+  loop {
+    if input.peek_byte() == '\'' {
+      read_quoted(edit input, edit text)
+    } else {
+      read_bare(edit input, edit text)
+    }
+
+    if not input.eat(escaped_quote) { break }
+    text.push('\'')
+  }
+
+  Word { text, place: Place { start, end: input.offset() } }
 }
 
-// Reads on from an opening quote, and returns what's between it and the closing one.
-fn read_quoted(edit input: Scanner, opened_at: Size) -> Text {
-  proved require is_reading(input, input.text) and opened_at <= input.offset()
+// Reads a run from its opening quote, and adds what's between the quotes to the text.
+fn read_quoted(edit input: Scanner, edit text: Text) {
+  proved require is_reading(input, input.text)
   claim is_reading(input, old input.text) and input.offset() >= old input.offset()
   claim if fails refusal { is_mistake_in(input.text, refusal) }
 
-  text: Text = input.eat_until('\'')
+  opened_at = input.offset()
+  _ = input.eat("'")
+  text.add(input.eat_until('\''))
   at = input.offset()
   if not input.eat("'") { fail mistake(opened_at, at, "this quote is never closed") }
-
-  var ahead = copy input
-  ahead.skip_while(spaces)
-  if not (input.rest.starts_with(`\'`) or is_at_value_end(ahead)) {
-    fail misplaced(at, :closing_quote)
-  }
-
-  text
+  if not is_at_run_end(input) { fail misplaced(at, :closing_quote) }
 }
 
-fn is_at_value_end(input: Scanner) -> Bool { value_ends.has(input.peek_byte() else return true) }
+// Reads a run that isn't quoted, and adds its characters to the text.
+fn read_bare(edit input: Scanner, edit text: Text) {
+  proved require is_reading(input, input.text)
+  claim is_reading(input, old input.text) and input.offset() >= old input.offset()
+  claim if fails refusal { is_mistake_in(input.text, refusal) }
+
+  while not is_at_run_end(input) {
+    match input.peek_byte() {
+      some('\'') => fail misplaced(input.offset(), :opening_quote)
+      some('\\') => text.push_char(read_escape(edit input))
+      some(c) if spaces.has(c) => text.add(read_gap(edit input))
+      else => text.push_char(input.next() else panic("the run hasn't ended"))
+    }
+  }
+}
+
+// Reads a backslash, and returns the character that it escapes.
+fn read_escape(edit input: Scanner) -> Char {
+  proved require is_reading(input, input.text) and not input.is_at_end()
+  claim is_reading(input, old input.text) and input.offset() > old input.offset()
+  claim if fails refusal { is_mistake_in(input.text, refusal) }
+
+  at = input.offset()
+  _ = input.next()
+  escaped = input.peek_byte() else fail expected(input, "a character after the backslash")
+  if not escapable.has(escaped) { fail misplaced(at, :backslash) }
+  _ = input.next()
+  Char(escaped)
+}
+
+// Reads the spaces between two words of a value.
+fn read_gap(edit input: Scanner) -> Text {
+  start = input.offset()
+  gap: Text = input.eat_while(spaces)
+  if gap.find_in(line_breaks) is some(offset) { fail misplaced(start + offset, :line_break) }
+  gap
+}
+
+fn is_at_run_end(input: Scanner) -> Bool {
+  input.rest.starts_with(escaped_quote) or is_at_value_end(input)
+}
+
+// Only spaces come before a separator, a bracket or the text's end.
+fn is_at_value_end(input: Scanner) -> Bool {
+  next = input.rest.bytes.skip(0, spaces)
+  next == input.rest.size or value_ends.has(input.rest[next])
+}
 
 // Nothing is special between quotes, so only a quote has to be taken outside them and escaped.
 pub fn quote(value: Str) -> Text { "'{value.replace("'", `'\''`)}'" }
