@@ -8,19 +8,11 @@ import ./plan as planning { Plan }
 import ./refusal { Place, Reason, Refusal }
 import ./rules
 import ./side { Side }
-import ./stage { Port, PortId }
-
-// The ways in which a port may not fit, in the order that they're reported.
-table Misfit | reason: Reason {
-  wrong_side | :label_on_wrong_side
-  wrong_type | :incompatible_entry
-  shared     | :single_use_shared
-  unattached | :unattached_port
-}
+import ./stage { Port, PortId, Stage }
 
 const most_names_shown = 10
 
-// Fails for the first kind of misfit that any port has, or else for a required entry that's unused.
+// Fails for the first of these mistakes that any port has, or else for an unused required entry.
 pub fn check(catalog: Catalog, declared: Declaration, plan: Plan, text_size: Size) {
   proved require planning.is_attached(catalog, declared, plan)
   claim never panics
@@ -39,7 +31,10 @@ pub fn check(catalog: Catalog, declared: Declaration, plan: Plan, text_size: Siz
 
   if declared.entries(:input) is none and declared.entries(:output) is none { return }
 
-  for misfit in Misfit.all { check_ports(catalog, declared, plan, misfit) }
+  check_sides(catalog, declared, plan)
+  check_types(catalog, declared, plan)
+  check_sharing(catalog, declared, plan)
+  check_attached(catalog, declared, plan)
   for side in Side.all { check_required(declared, plan, side, text_size) }
 
   // With none of those mistakes, each side fits its entries.
@@ -47,118 +42,170 @@ pub fn check(catalog: Catalog, declared: Declaration, plan: Plan, text_size: Siz
   proof checks_are_enough(catalog, declared, plan, :output)
 }
 
-data Culprit { side: Side, id: PortId, place: Place }
-
-fn check_ports(catalog: Catalog, declared: Declaration, plan: Plan, misfit: Misfit) {
-  proved require planning.is_attached(catalog, declared, plan)
-  claim never panics
-  claim succeeds == has_none(catalog, declared, plan, misfit.reason)
-  claim if fails refusal { blames_ports(catalog, declared, plan, refusal) }
-
-  // The inputs come first, so that one of them is named if there's a tie.
-  culprits = find_culprits(catalog, declared, plan, misfit, :input)
-    + find_culprits(catalog, declared, plan, misfit, :output)
-  first = culprits.min_by(culprit => culprit.place.start) else return
-
-  // A stage's unlabeled ports are all placed at its name.
-  var places = culprits.map(culprit => culprit.place)
-  places.sort_by(place => (place.start, place.end))
-  places.dedup()
-  fail Refusal { reason: misfit.reason, message: describe(declared, plan, misfit, first), places }
+// A port that doesn't fit, and the entry or the entries that it was found not to fit.
+data Culprit<Found> {
+  side: Side,
+  id: PortId,
+  stage: read Stage,
+  port: read Port,
+  found: read Found,
 }
 
-fn find_culprits(
+fn check_sides(catalog: Catalog, declared: Declaration, plan: Plan) {
+  check_ports(
+    catalog,
+    declared,
+    plan,
+    :label_on_wrong_side,
+    find: (side, _, port) => declared.get(side.opposite(), try port.label),
+    describe: culprit => {
+      other = culprit.side.opposite()
+      "{culprit.name()} is a declared {other.name}, so it can't label an {culprit.side.name}"
+    },
+  )
+}
+
+fn check_types(catalog: Catalog, declared: Declaration, plan: Plan) {
+  check_ports(
+    catalog,
+    declared,
+    plan,
+    :incompatible_entry,
+    find: (side, _, port) => {
+      entry = try declared.get(side, try port.label)
+      if pairing.fits(catalog, side, port.type, entry.type) { none } else { entry }
+    },
+    describe: culprit => {
+      Culprit { side, stage, port, found: entry, .. } = culprit
+      match side {
+        :input => "{culprit.name()} gives {entry.type}, but {stage.name} takes {port.type}"
+        :output => "{stage.name} gives {port.type}, but {culprit.name()} takes {entry.type}"
+      }
+    },
+  )
+}
+
+fn check_sharing(catalog: Catalog, declared: Declaration, plan: Plan) {
+  proved require planning.is_attached(catalog, declared, plan)
+
+  proof sharing_is_counted(catalog, declared, plan)
+  check_ports(
+    catalog,
+    declared,
+    plan,
+    :single_use_shared,
+    find: (side, _, port) => {
+      label = try port.label
+      entry = try declared.get(side, label)
+      if entry.is_single_use and plan.attached(side).ports_of(label).size > 1 {
+        entry
+      } else {
+        none
+      }
+    },
+    describe: culprit => "{culprit.name()} is single-use, so it can only feed one input",
+  )
+}
+
+fn check_attached(catalog: Catalog, declared: Declaration, plan: Plan) {
+  check_ports(
+    catalog,
+    declared,
+    plan,
+    :unattached_port,
+    find: (side, id, port) => {
+      entries = try declared.entries(side)
+      if port.peer is none and plan.attached(side).entry_of(id) is none { entries } else { none }
+    },
+    describe: culprit => {
+      names = some_names(culprit.found)
+      "{culprit.name()} has nothing to attach to (declared {culprit.side.name}s: {names})"
+    },
+  )
+}
+
+// Refuses for this reason at each port for which `find` finds something. Only the one that's
+// written first is described.
+fn check_ports<Found>(
   catalog: Catalog,
   declared: Declaration,
   plan: Plan,
-  misfit: Misfit,
+  reason: Reason,
+  find: fn(Side, PortId, Port) -> read Found?,
+  describe: fn(Culprit<Found>) -> Text,
+) {
+  proved require every side: Side {
+    every id: PortId {
+      is_found(plan, find, side, id) == has_mistake(catalog, declared, plan, reason, side, id)
+    }
+  }
+
+  claim never panics
+  claim succeeds == has_none(catalog, declared, plan, reason)
+  claim if fails refusal { blames_ports(catalog, declared, plan, refusal) }
+
+  // The inputs come first, so that one of them is named if there's a tie.
+  culprits = find_culprits(plan, :input, find) + find_culprits(plan, :output, find)
+  prove every culprit in culprits {
+    has_mistake(catalog, declared, plan, reason, culprit.side, culprit.id)
+      and culprit.port.place == port_at(plan, culprit.side, culprit.id).place
+  }
+
+  prove every side: Side {
+    every id: PortId {
+      if has_mistake(catalog, declared, plan, reason, side, id) {
+        any culprit in culprits { culprit.port.place == port_at(plan, side, id).place }
+      }
+    }
+  }
+
+  first = culprits.min_by(culprit => culprit.port.place.start) else return
+
+  // A stage's unlabeled ports are all placed at its name.
+  var places = culprits.map(culprit => culprit.port.place)
+  places.sort_by(place => (place.start, place.end))
+  places.dedup()
+  fail Refusal { reason, message: describe(first), places }
+}
+
+fn find_culprits<Found>(
+  plan: Plan,
   side: Side,
-) -> List<Culprit> {
-  proved require planning.is_attached(catalog, declared, plan)
+  find: fn(Side, PortId, Port) -> read Found?,
+) -> List<Culprit<Found>> {
   claim never panics
   claim every culprit in result {
     culprit.side == side
-      and has_mistake(catalog, declared, plan, misfit.reason, side, culprit.id)
-      and culprit.place == port_at(plan, side, culprit.id).place
+      and is_found(plan, find, side, culprit.id)
+      and culprit.port.place == port_at(plan, side, culprit.id).place
   }
 
   claim every id: PortId {
-    if has_mistake(catalog, declared, plan, misfit.reason, side, id) {
+    if is_found(plan, find, side, id) {
       any culprit in result { culprit.id == id }
     }
   }
 
-  var found = List<Culprit>()
-  for at, each in plan.stages {
-    for index, port in each.ports(side) {
+  var culprits = List<Culprit<Found>>()
+  for at, stage in plan.stages {
+    for index, port in stage.ports(side) {
       invariant every id: PortId {
-        if id.is_before(at, index)
-            and has_mistake(catalog, declared, plan, misfit.reason, side, id) {
-          any culprit in found { culprit.id == id }
+        if id.is_before(at, index) and is_found(plan, find, side, id) {
+          any culprit in culprits { culprit.id == id }
         }
       }
 
       id = PortId { stage: at, port: index }
-      if has_misfit(catalog, declared, plan, misfit, side, id) {
-        found.push(Culprit { side, id, place: port.place })
-      }
+      found = find(side, id, port) else continue
+      culprits.push(Culprit { side, id, stage, port, found })
     }
   }
 
-  found
+  culprits
 }
 
-fn has_misfit(
-  catalog: Catalog,
-  declared: Declaration,
-  plan: Plan,
-  misfit: Misfit,
-  side: Side,
-  id: PortId,
-) -> Bool {
-  proved require planning.is_attached(catalog, declared, plan)
-    and rules.has_port(plan.stages, side, id)
-  claim result == has_mistake(catalog, declared, plan, misfit.reason, side, id)
-
-  port = plan.stages[id.stage].ports(side)[id.port]
-  proof sharing_is_counted(catalog, declared, plan, side, id)
-  match misfit {
-    :wrong_side => port.label is some(label) and declared.get(side.opposite(), label) is not none
-    :wrong_type => port.label is some(label)
-      and declared.get(side, label) is some(entry)
-      and not pairing.fits(catalog, side, port.type, entry.type)
-    :shared => port.label is some(label)
-      and declared.get(side, label) is some(entry)
-      and entry.is_single_use
-      and plan.attached(side).ports_of(label).size > 1
-    :unattached => port.peer is none
-      and declared.entries(side) is not none
-      and plan.attached(side).entry_of(id) is none
-  }
-}
-
-fn describe(declared: Declaration, plan: Plan, misfit: Misfit, culprit: Culprit) -> Text {
-  side = culprit.side
-  stage = plan.stages[culprit.id.stage]
-  port = stage.ports(side)[culprit.id.port]
-  subject = if port.label is some(label) { "[{label}]" } else { "an {side.name} of {stage.name}" }
-  match misfit {
-    :wrong_side =>
-      "{subject} is a declared {side.opposite().name}, so it can't label an {side.name}"
-    :wrong_type => {
-      entry =
-        declared.get(side, port.label else panic("it has a label")) else panic("it names an entry")
-      match side {
-        :input => "{subject} gives {entry.type}, but {stage.name} takes {port.type}"
-        :output => "{stage.name} gives {port.type}, but {subject} takes {entry.type}"
-      }
-    }
-    :shared => "{subject} is single-use, so it can only feed one input"
-    :unattached => {
-      entries = declared.entries(side) else panic("its side is declared")
-      "{subject} has nothing to attach to (declared {side.name}s: {some_names(entries)})"
-    }
-  }
+fn Culprit.name(self) -> Text {
+  if @port.label is some(label) { "[{label}]" } else { "an {@side.name} of {@stage.name}" }
 }
 
 fn some_names(entries: Entries) -> Text {
@@ -313,6 +360,15 @@ spec fn has_mistake(
       and has_a_twin(plan, id, label)
     else => false
   }
+}
+
+spec fn is_found<Found>(
+  plan: Plan,
+  find: fn(Side, PortId, Port) -> read Found?,
+  side: Side,
+  id: PortId,
+) -> Bool {
+  rules.has_port(plan.stages, side, id) and find(side, id, port_at(plan, side, id)) is not none
 }
 
 // Another input has this label too.

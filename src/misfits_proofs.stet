@@ -76,7 +76,28 @@ proof fn only_labels_share(
   }
 }
 
-proof fn sharing_is_counted(
+proof fn sharing_is_counted(catalog: Catalog, declared: Declaration, plan: Plan) {
+  require planning.is_attached(catalog, declared, plan)
+  claim every side: Side {
+    every id: PortId {
+      if rules.has_port(plan.stages, side, id) { counts_its_twins(declared, plan, side, id) }
+    }
+  } by {
+    twins_are_listed(catalog, declared, plan, side, id)
+  }
+}
+
+// The entry that a port's label names has several ports just when another input has that label.
+spec fn counts_its_twins(declared: Declaration, plan: Plan, side: Side, id: PortId) -> Bool {
+  require rules.has_port(plan.stages, side, id)
+
+  label = port_at(plan, side, id).label else return true
+  declared.get(side, label) is none
+    or (plan.attached(side).ports_of(label).size > 1)
+      == (side is :input and has_a_twin(plan, id, label))
+}
+
+proof fn twins_are_listed(
   catalog: Catalog,
   declared: Declaration,
   plan: Plan,
@@ -84,10 +105,7 @@ proof fn sharing_is_counted(
   id: PortId,
 ) {
   require planning.is_attached(catalog, declared, plan) and rules.has_port(plan.stages, side, id)
-  claim if port_at(plan, side, id).label is some(label) and declared.get(side, label) is not none {
-    (plan.attached(side).ports_of(label).size > 1)
-      == (side is :input and has_a_twin(plan, id, label))
-  }
+  claim counts_its_twins(declared, plan, side, id)
 
   if port_at(plan, side, id).label is some(label) and declared.get(side, label) is not none {
     only_labels_share(catalog, declared, plan, side, label)
