@@ -32,7 +32,7 @@ pub data Call {
 }
 
 const spaces = ascii_set_where(c => c.is_space())
-const line_breaks = ascii_set("\n\r")
+const blanks = ascii_set(" \t\u{c}")
 const value_ends = ascii_set(":,;[]")
 const escaped_quote = `\'`
 const escapable = ascii_set_where(c => c.is_space() or `:,;[]='"\`.bytes.has(c))
@@ -216,35 +216,29 @@ fn read_bare(edit input: Scanner, edit text: Text) {
   claim if fails refusal { is_mistake_in(input.text, refusal) }
 
   while not is_at_run_end(input) {
-    match input.peek_byte() {
-      some('\'') => fail misplaced(input.offset(), :opening_quote)
-      some('\\') => text.push_char(read_escape(edit input))
-      some(c) if spaces.has(c) => text.add(read_gap(edit input))
-      else => text.push_char(input.next() else panic("the run hasn't ended"))
+    at = input.offset()
+    match input.next() else panic("the run hasn't ended") {
+      '\'' => fail misplaced(at, :opening_quote)
+      '\\' => text.push_char(read_escaped(edit input, at))
+      '\n' | '\r' => fail misplaced(at, :line_break)
+      ' ' | '\t' | '\u{c}' => {
+        // A gap is taken whole, or is_at_run_end would look through it again for each space.
+        input.skip_while(blanks)
+        text.add(input.text_since(at))
+      }
+      c => text.push_char(c)
     }
   }
 }
 
-// Reads a backslash, and returns the character that it escapes.
-fn read_escape(edit input: Scanner) -> Char {
-  proved require is_reading(input, input.text) and not input.is_at_end()
-  claim is_reading(input, old input.text) and input.offset() > old input.offset()
-  claim if fails refusal { is_mistake_in(input.text, refusal) }
+// Reads on from a backslash, and returns the character that it escapes.
+fn read_escaped(edit input: Scanner, backslash_at: Size) -> Char {
+  claim input.remaining() <= old input.remaining()
 
-  at = input.offset()
-  _ = input.next()
   escaped = input.peek_byte() else fail expected(input, "a character after the backslash")
-  if not escapable.has(escaped) { fail misplaced(at, :backslash) }
+  if not escapable.has(escaped) { fail misplaced(backslash_at, :backslash) }
   _ = input.next()
   Char(escaped)
-}
-
-// Reads the spaces between two words of a value.
-fn read_gap(edit input: Scanner) -> Text {
-  start = input.offset()
-  gap: Text = input.eat_while(spaces)
-  if gap.find_in(line_breaks) is some(offset) { fail misplaced(start + offset, :line_break) }
-  gap
 }
 
 fn is_at_run_end(input: Scanner) -> Bool {
