@@ -29,6 +29,7 @@ None.
 ### Chains
 - An empty chain string, an empty chain and a comma at the end are refused. One semicolon at the end is allowed.
 - Names, labels and choices are compared byte for byte, so `[a]` and `[A]` differ.
+- A stray invisible or control character in a label is a typo like any other. It's refused on a declared side, and leaves the port open on an undeclared one.
 - An option that's given twice is refused.
 - A comma that has no ports to join isn't a mistake, as in `split[a][b],[b][a]mix`.
 - If a comma pairs two ports whose types don't fit, the chain is refused. No port of a better type is searched for, since a change to the catalog could then rewire a chain silently.

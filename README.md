@@ -1,9 +1,57 @@
 # chains
 
-A Stet package that parses one-line pipelines, such as `[in]split[a][b];[a]blur=2[c];[b][c]mix`, against a catalog of your own stages. You get the stages in an order in which they can run, with their typed options, every connection, and the ports that are left open to the outside. If you declare your own inputs and outputs, those ports are attached to them. Running them is up to you.
+Image, audio and data tools often let their users describe a processing chain in one argument, such as `[in]split[a][b];[a]blur=2[c];[b][c]mix`. This Stet package parses such a text against a catalog of your own stages. It gives you the stages in an order in which they can run, with their typed options, every connection, and the ports that are left open to the outside. Running them is up to you.
 
-## Using it
-Add the package with `stet add DIR local/chains`, where DIR is this folder.
+## Parsing a chain
+Add the package with `stet add DIR local/chains`, where DIR is this folder. Then put your stages in a catalog, and call `parse`. It returns a plan, or fails with a refusal that can show the user their mistake.
+
+```stet
+import local/chains { Catalog, OptionSpec, PortSpec, StageSpec }
+
+fn main() {
+  image = PortSpec { name: "image", type: "image" }
+  radius = OptionSpec { name: "radius", accepts: :integer(0, 48) }
+
+  var catalog = Catalog.new()
+  catalog.add(StageSpec { name: "blur", options: [radius], inputs: [image], outputs: [image] })
+  catalog.add(StageSpec { name: "flip", inputs: [image], outputs: [image] })
+
+  for text in ["blur=2,flip", "blur=2,filp"] {
+    plan = chains.parse(catalog, text) catch refusal {
+      Console.print(refusal.explain(text))
+      continue
+    }
+
+    for stage in plan.stages { Console.print("run {stage.name}") }
+  }
+}
+```
+
+The first chain is accepted and the second has a typo, so this prints:
+
+```text
+run blur
+run flip
+there's no stage named filp
+  blur=2,filp
+         ^^^^
+```
+
+It's proved that a plan connects each port once or lists it as open, that connected ports have compatible types, and that each stage comes after those that feed it. It's also proved that a chain with valid syntax is only refused for a mistake that it has. Reading the text and wording the messages are mostly only tested. [What's proved](#whats-proved) and [What's only tested](#whats-only-tested) give the details.
+
+## Registering stages
+`catalog.add` registers a stage, with its options and its input and output ports. It fails with a `BadStage` if the stage's name is taken, a name can't be spelled, two options share a name, an option doesn't accept its default, or a `count_option` isn't valid.
+
+An option accepts `:integer(low, high)`, `:number(low, high)`, `:flag`, `:choice(words)` or `:text`. If it has no `default`, it's required.
+
+A `PortSpec` stands for one port, unless it has a `count_option`. Then it stands for as many ports as that option says. That has to be an integer option whose range is within 0 to 2^56. If it has a default, labels can raise it.
+
+An output can feed an input of the same type. To let it feed another type too, call `catalog.allow("mask", "image")`.
+
+## Reading a plan
+A plan lists its `stages`, `connections`, `open_inputs` and `open_outputs`. The stages keep their written order if it's already runnable, and the open ports are listed in the order that they're written. `plan.input(id)` and `plan.output(id)` return a port, with its `type`, its `label` and the `peer` that it's connected to. To read an option, call `stage.integer(name)`, or `number`, `flag`, `text` or `value`.
+
+This program follows each input back to what feeds it. It also declares [its own input and output](#your-own-inputs-and-outputs), so the open ports are attached to those.
 
 ```stet
 import local/chains { Catalog, Declaration, Entry, OptionSpec, PortId, PortSpec, StageSpec }
@@ -50,27 +98,21 @@ fn main() -> u8 {
 }
 ```
 
-demo/main.stet goes on to run the plan. It declares its picture as `in`, and leaves its outputs undeclared. Build it with `stet build demo/main.stet -o tmp/demo`, and try `tmp/demo 'split[plain],blur=3[soft]'`.
+It prints:
 
-| To | Use |
-|-|-|
-| Register a stage | `catalog.add(StageSpec { … })`, which fails with a `BadStage` if the stage's name is taken, a name can't be spelled, two options share a name, an option doesn't accept its default, or a `count_option` isn't valid |
-| Say what an option accepts | `:integer(low, high)`, `:number(low, high)`, `:flag`, `:choice(words)` or `:text`. An option with no `default` is required |
-| Let an option count ports | `count_option` on a `PortSpec`. That has to be an integer option whose range is within 0 to 2^56. If it has a default, labels can raise it |
-| Limit a plan's size | `chains.parse(catalog, text, max_ports: 1000)`, which counts the ports of all the stages together. The default is 1,000,000 |
-| Let one type feed another | `catalog.allow("mask", "image")`. Otherwise only equal types fit |
-| Read the plan | `stages`, `connections`, `open_inputs` and `open_outputs`. `plan.input(id)` and `plan.output(id)` return a port, with its `type`, `label` and `peer` |
-| Declare what you supply and take | `Declaration.new(inputs: […], outputs: […])`, which fails with a `BadEntry` if no label could spell a name, or a name appears twice, even across the lists. Pass it to `parse` as `declared` |
-| See what's attached | `plan.attached_inputs` and `plan.attached_outputs`, or `plan.attached(side)`. Each has `entry_of(id)`, `ports_of(name)` in written order, and the names of its `unused` entries in declared order |
-| Read an option | `stage.integer(name)`, `number`, `flag`, `text` or `value` |
-| Report a mistake | A `Refusal` has a `reason`, a `message` and its `places` as byte offsets. `explain(text)` underlines them |
-| Put outside text in a chain string | `"title={chains.quote(words)}"` |
+```text
+run split
+  on the caller's in
+run blur
+  with a radius of 2
+  on output 0 of split
+run mix
+  on output 1 of split
+  on output 0 of blur
+take out from output 0 of mix
+```
 
-The open ports are listed in the order that they're written. The stages keep their written order if it's already runnable.
-
-If the text comes from strangers:
-- Lower `max_ports`, and limit the text's length too. A million ports take 300 MB or more. Each stage also gets its own copy of every option, which `max_ports` doesn't count, so a megabyte of text can take several gigabytes if the stages have 40 options.
-- Show a refusal with `explain` or as `"{refusal}"`, which both print control characters as spaces. A label, a text value and a refusal's `message` keep any that were written, so blank them before you print one, as the demo does.
+demo/main.stet goes on to run a plan. It declares its picture as `in`, and leaves its outputs undeclared. Build it with `stet build demo/main.stet -o tmp/demo`, and try `tmp/demo 'split[plain],blur=3[soft]'`.
 
 ## The syntax
 | Write | To |
@@ -99,7 +141,10 @@ The text can't show two other slips, so they're accepted:
 - `title=Hello blur=2` lacks a comma, and is one stage whose words are `Hello blur=2`.
 - `title=Draft [2]` has the words `Draft`, and labels its output `2`. To keep the brackets, write `title='Draft [2]'`.
 
-A label that's produced twice is refused, and so is a loop:
+To put outside text in a chain string, write `"title={chains.quote(words)}"`. Whatever the words hold, they're read back as that one value.
+
+## Reporting a mistake
+A `Refusal` has a `reason` for your program, a `message` for the user, and the `places` at fault as byte offsets. `refusal.explain(text)` underlines them. Here it explains a label that's produced twice, and a loop:
 
     [a] is produced more than once
       split[a][b];[b]blur[a]
@@ -134,19 +179,23 @@ If a side of a stage has more labels than ports, and just one unwritten option c
 | `[a][b][c]mux` | If `mux` counts its inputs by `pictures` and `sounds`, which default to 1, it's refused at `[c]`, since either choice would be a guess |
 | `[a][b][c]mux=sounds=1` | Only `pictures` is left, so it's raised to 2 |
 
-A count is never raised past the most that its option accepts, so the `mix` in the example is refused at its 17th label. An option with no default still has to be written.
+A count is never raised past the most that its option accepts, so a `mix` that takes up to 16 inputs is refused at its 17th label. An option with no default still has to be written.
 
 ## Your own inputs and outputs
-Declare a list of inputs, of outputs, or both. A side with no list may have any open ports, and one with an empty list may have none. An `Entry` has a `name` and a `type`, and is required unless it `is_optional`. An input that `is_single_use`, such as a pipe, feeds only one port. Entries don't count toward `max_ports`. The search for free entries takes time in proportion to their number times the number of types among the open ports.
+To say what you supply and take, pass `Declaration.new(inputs: […], outputs: […])` to `parse` as `declared`. You can give either list, or both. A side with no list may have any open ports, and one with an empty list may have none. `Declaration.new` fails with a `BadEntry` if no label could spell a name, or a name appears twice, even across the lists.
+
+An `Entry` has a `name` and a `type`, and is required unless it `is_optional`. An input that `is_single_use`, such as a pipe, feeds only one port. Entries don't count toward `max_ports`. The search for free entries takes time in proportion to their number times the number of types among the open ports.
 
 The stages are connected and ordered as usual. Then the open ports on each declared side are attached, and are still listed as open:
 1. A labeled port goes to the entry of its name. Several labels may share an input that isn't single-use.
 2. Each unlabeled port, in written order, takes the first free entry of exactly its type. An entry is free if no label names it and no port has taken it.
 3. Each that's left, in written order, takes the first free entry that's compatible, in the direction that the data flows.
 
-Outputs take steps 2 and 3 in two rounds. Those of stages that feed no other stage go first, and then the rest, which are the leftovers. So with the outputs `out` and `spare`, `split,blur` gives `out` the blurred picture, and `spare` split's second output.
+Outputs take steps 2 and 3 in two rounds. The final outputs go first, which are those of stages that feed no other stage. The rest are the leftovers, and go second. So with the outputs `out` and `spare`, `split,blur` gives `out` the blurred picture, and `spare` split's second output.
 
 No other pairing is searched for, so list required entries before optional ones of the same type.
+
+`plan.attached_inputs` and `plan.attached_outputs`, or `plan.attached(side)`, say what was attached. Each has `entry_of(id)` for a port's entry, `ports_of(name)` for an entry's ports in written order, and the names of its `unused` entries in declared order.
 
 If a chain has no other mistake, it's refused for the first of these that applies:
 
@@ -163,6 +212,11 @@ The first four are placed at all the ports with that mistake, and the last at th
     [soft] has nothing to attach to (declared outputs: out)
       [in]blur[soft];[sotf]blur
               ^^^^^^ ^^^^^^
+
+## If the text comes from strangers
+A short text can ask for a great many ports. `chains.parse(catalog, text, max_ports: 1000)` limits those of all the stages together, and the default is 1,000,000.
+- Lower `max_ports`, and limit the text's length too. A million ports take 300 MB or more. Each stage also gets its own copy of every option, which `max_ports` doesn't count, so a megabyte of text can take several gigabytes if the stages have 40 options.
+- Show a refusal with `explain` or as `"{refusal}"`, which both print control characters as spaces. A label, a text value and a refusal's `message` keep any that were written, so blank them before you print one, as the demo does.
 
 ## What's proved
 The proofs start from the names, labels, arguments and commas that were read from the text, so "written" here means "as it was read". That the text is read correctly is mostly only tested.
@@ -181,7 +235,7 @@ For every plan that `parse` returns:
 
 If you declare inputs or outputs:
 - Every open port on a declared side is attached to exactly one entry of a compatible type. A labeled port has the entry that it names, and an unlabeled one has the entry that the steps and rounds above give it. No other port is attached.
-- An unlabeled output of a stage that feeds no other never loses an entry to an unlabeled leftover. If it fits the entry that a leftover gets, it has one that's declared earlier or is a closer match for its type.
+- An unlabeled final output never loses an entry to an unlabeled leftover. If it fits the entry that a leftover gets, it has one that's declared earlier or is a closer match for its type.
 - Every required entry is used, no output or single-use input is used twice, and no label names an entry of the other side.
 - `ports_of` lists just an entry's own ports, in written order, and `unused` just the entries that have none, in declared order.
 - The stages, their order, the connections and the open ports are the same as with nothing declared. A chain that's refused with nothing declared gets the same refusal.
@@ -203,7 +257,7 @@ For any text:
 - Each name that's read is the text at its place. Each label's place runs from a `[` to a `]`, and the label has no space, bracket, comma or semicolon.
 
 When you set up a catalog and a declaration:
-- `catalog.add` succeeds exactly when the stage has none of the flaws in the table's row "Register a stage". Whether a stage's or an option's name can be spelled is decided by a check that's only tested.
+- `catalog.add` succeeds exactly when the stage has none of the flaws that [Registering stages](#registering-stages) lists. Whether a stage's or an option's name can be spelled is decided by a check that's only tested.
 - Adding a stage or allowing a pair of types changes nothing else in the catalog.
 - `Declaration.new` succeeds exactly when no name is empty, is repeated, or has a space, bracket, comma or semicolon. It keeps each list's entries in order. If it fails, the name that it reports does have the flaw that it reports.
 
@@ -222,4 +276,14 @@ Your own function can call `parse` under `claim never panics`, or under `must on
 - A stage's `integer`, `number`, `flag` and `text`, and that `plan.input` and `plan.output` return the port that has the id.
 - Time and memory.
 
-The tests compare the package with plain models on generated chains, counts and declarations, the reader with a state machine on short texts, and explanations with a model of their rows. They also read back generated calls and quoted values, underline every Unicode character, parse chains of 100,000 stages, raise counts to 100,000, and attach 100,000 ports to as many entries. From separate projects, scripts run the example above, and prove a caller's own claims about plans and refusals. Another runs the demo.
+The tests compare the package with plain models on generated chains, counts and declarations, the reader with a state machine on short texts, and explanations with a model of their rows. They also read back generated calls and quoted values, underline every Unicode character, parse chains of 100,000 stages, raise counts to 100,000, and attach 100,000 ports to as many entries. From separate projects, scripts check that both programs above print what's shown, and prove a caller's own claims about plans and refusals. Another runs the demo.
+
+## Working on the package
+`parse` is in chains.stet, and calls these modules of src/ in turn:
+1. `syntax` reads the text.
+2. `node` looks each stage up in the catalog, with the help of `options`, `raising` and `expansion`.
+3. `wiring` connects the ports, and `order` sorts the stages.
+4. `plan` lists the connections and the open ports, which `attachments` and `pairing` give their entries.
+5. `misfits` refuses a plan that doesn't fit those entries.
+
+The tests of a module are beside it, and those of a whole feature are in tests/, with the slow models. src/sample.tests has the catalog and the helpers that they share. NOTES.md has the rules that must always hold. To check a change, run `stet prove --thorough` and then `stet test --thorough --scripts`.

@@ -1,5 +1,6 @@
 #!/bin/sh
-# In a project of its own, README.md's example has no warnings, runs, and is proved.
+# In a project of its own, each of README.md's programs has no warnings, prints what README.md shows,
+# and is proved.
 set -eu
 
 package=$PWD
@@ -12,22 +13,23 @@ cd user
 stet add "$package" local/chains
 rm -f src/main.tests
 
-awk '/^```/ { is_code = ($0 == "```stet"); next } is_code' "$package/README.md" > src/main.stet
+# Prints README.md's block of this language and number.
+block() {
+  awk -v fence='```'"$1" -v wanted="$2" '
+    /^```/ { is_inside = ($0 == fence && ++count == wanted); next }
+    is_inside
+  ' "$package/README.md"
+}
 
-stet check > "$work/checked" 2>&1
-if grep warning: "$work/checked"; then exit 1; fi
+test "$(grep -c '^```stet$' "$package/README.md")" = 2
+for number in 1 2; do
+  block stet "$number" > src/main.stet
 
-stet run src/main.stet > "$work/printed"
-diff - "$work/printed" <<'END'
-run split
-  on the caller's in
-run blur
-  with a radius of 2
-  on output 0 of split
-run mix
-  on output 1 of split
-  on output 0 of blur
-take out from output 0 of mix
-END
+  stet check > "$work/checked" 2>&1
+  if grep warning: "$work/checked"; then exit 1; fi
 
-stet prove --thorough
+  stet run src/main.stet > "$work/printed"
+  block text "$number" | diff - "$work/printed"
+
+  stet prove --thorough
+done
