@@ -146,6 +146,8 @@ fn check_ports<Found>(
 
   // The inputs come first, so that one of them is named if there's a tie.
   culprits = find_culprits(plan, :input, find) + find_culprits(plan, :output, find)
+
+  // Each culprit has the mistake, and each port that has it is a culprit.
   prove every culprit in culprits {
     has_mistake(catalog, declared, plan, reason, culprit.side, culprit.id)
       and culprit.port.place == port_at(plan, culprit.side, culprit.id).place

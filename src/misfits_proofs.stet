@@ -119,6 +119,7 @@ proof fn twins_are_listed(
         plan.attached(side).ports_of(label).size > 1
       }
     } by {
+      // An output that fed either input would have to feed both, so both are open.
       if port_at(plan, :input, id).peer is some(from) {
         prove rules.honors_label(plan.stages, from, id)
           and rules.honors_label(plan.stages, from, other)

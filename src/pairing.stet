@@ -61,6 +61,7 @@ fn take_free(
       is_free[at] == not any choice in choices { choice == at }
     }
 
+    // The ports before this one have had their turns.
     invariant has_taken_turns(old choices, choices, ports, entries, round, suits, index)
     invariant every type, end in resume_at {
       end <= entries.size

@@ -68,7 +68,6 @@ fn needed_count(specs: [PortSpec], settings: [Setting], labels: [Word]) -> Need?
   }
 
   prove specs.any(spec => spec.count_option == name)
-  prove repeats > 0
   prove every count: Size {
     ports_if(specs, settings, name, count) == ports_if(specs, settings, name, 0) + count * repeats
   }

@@ -1,6 +1,6 @@
 #!/bin/sh
-# In a project of its own, each of README.md's programs has no warnings, prints what README.md shows,
-# and is proved.
+# In a project of its own, each of README.md's programs has no warnings, prints what's shown
+# there, and is proved.
 set -eu
 
 package=$PWD
