@@ -162,12 +162,21 @@ fn check_ports<Found>(
   }
 
   first = culprits.min_by(culprit => culprit.port.place.start) else return
+  places = in_text_order(culprits.map(culprit => culprit.port.place))
+  fail Refusal { reason, message: describe(first), places }
+}
 
-  // A stage's unlabeled ports are all placed at its name.
-  var places = culprits.map(culprit => culprit.port.place)
+// Returns each place once. A stage's unlabeled ports are all placed at its name.
+fn in_text_order(take places: List<Place>) -> List<Place> {
+  claim every place in result { (old places).has(place) }
+  claim every place in old places { result.has(place) }
+  claim every later, place in result {
+    every earlier in result[..later] { earlier.start <= place.start and earlier != place }
+  }
+
   places.sort_by(place => (place.start, place.end))
   places.dedup()
-  fail Refusal { reason, message: describe(first), places }
+  places
 }
 
 fn find_culprits<Found>(
