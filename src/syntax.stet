@@ -10,9 +10,9 @@
 //     quoted   = "'" { any character but "'" } "'"
 //     bare     = { plain | "\" escapable }
 //
-// A plain character is any but a line break and : , ; [ ] ' \. Spaces may go between tokens, and
-// those at either end of a value aren't part of it. A value can't be empty or begin with a double
-// quote.
+// A plain character is anything but a line break or one of : , ; [ ] ' \. Spaces may go between
+// tokens. A value is one token, without the bare spaces at its ends, and it can't be empty or begin
+// with a double quote.
 import scan { Scanner }
 import ./refusal { Place, Refusal }
 
